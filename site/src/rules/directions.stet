@@ -1,0 +1,90 @@
+// Sailing directions hold stars and never names, so they can't go stale when a name changes.
+import ./angles
+import ./globe { Latitude }
+import ./islands { Island }
+import ./sky
+import ./stars { Star }
+
+// A guide star rises within this many degrees of the bearing that it stands for.
+pub const guide_tolerance = 3.0
+
+// No star rises in the west, so a boat that's bound that way keeps a rising star dead astern.
+pub type Side = ahead | astern
+
+pub data Leg {
+  from: Island,
+  key to: Island,
+  heading: F64,
+  side: Side,
+  guide: Star?,
+  overhead: Star?,
+}
+
+pub fn leg(from: Island, to: Island) -> Leg {
+  claim result.from == from and result.to == to
+  claim identical(result.heading, from.anchorage().heading_to(to.place()))
+  claim (result.side == :ahead) == (result.heading <= 180.0)
+
+  // Nobody is sent after a faint star, or one that rises somewhere else or not at all.
+  claim if result.guide is some(star) {
+    star.magnitude <= 200
+      and sky.rising_bearing(star, from.place().latitude) is some(rising)
+      and angles.gap(
+        rising,
+        if result.side == :ahead { result.heading } else { result.heading - 180.0 },
+      ) <= 3.0
+  }
+
+  claim if result.overhead is some(star) {
+    star.magnitude <= 200 and (star.declination - to.latitude).abs() <= 2.0
+  }
+
+  heading = from.anchorage().heading_to(to.place())
+  side: Side = if heading <= 180.0 { :ahead } else { :astern }
+  bearing = if side == :ahead { heading } else { heading - 180.0 }
+  guide = guide_star(stars.catalog, from.place().latitude, bearing)
+  Leg {
+    from,
+    to,
+    heading,
+    side,
+    guide,
+    overhead: overhead_star(stars.catalog, to.place().latitude),
+  }
+}
+
+// The brightest star that can guide a boat along this bearing.
+fn guide_star(candidates: [Star], latitude: Latitude, bearing: F64) -> Star? {
+  claim if result is some(chosen) { can_guide(chosen, latitude, bearing) }
+  claim every other in candidates {
+    if can_guide(other, latitude, bearing) {
+      result is some(chosen) and chosen.magnitude <= other.magnitude
+    }
+  }
+
+  candidates.filter(star => can_guide(star, latitude, bearing)).min_by(star => star.magnitude)
+}
+
+fn can_guide(star: Star, latitude: Latitude, bearing: F64) -> Bool {
+  star.is_bright() and rises_near(star, latitude, bearing)
+}
+
+pub fn rises_near(star: Star, latitude: Latitude, bearing: F64) -> Bool {
+  sky.rising_bearing(star, latitude) is some(rising)
+    and angles.gap(rising, bearing) <= guide_tolerance
+}
+
+// The brightest of the bright stars that pass straight over this latitude.
+pub fn overhead_star(candidates: [Star], latitude: Latitude) -> Star? {
+  claim if result is some(chosen) { chosen.is_bright() and sky.passes_overhead(chosen, latitude) }
+
+  candidates
+    .filter(star => star.is_bright() and sky.passes_overhead(star, latitude))
+    .min_by(star => star.magnitude)
+}
+
+// An island's page has the way on to the east, and the way back to each island that's been found.
+pub fn page(island: Island, found: [Island]) -> List<Leg> {
+  back = island.western_neighbors().filter(neighbor => found.has(neighbor))
+  (island.eastern_neighbors() + back).map(neighbor => leg(island, neighbor))
+}
