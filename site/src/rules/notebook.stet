@@ -1,0 +1,124 @@
+// All that the sailor knows. It refers to stars by their ids, and words them only when it's read.
+import json { Json }
+import ./constellations { Constellation, Constellations, Name }
+import ./islands { Island }
+import ./stars { StarId }
+
+// The two moments at which a star is worth watching.
+pub type Passage = rising | highest
+pub Passage is Json
+
+pub type Whereabouts = at(Island) | out_of(Island)
+pub Whereabouts is Json
+
+// For a rising, `degrees` is the bearing. Otherwise it's how far north of overhead the star passed.
+pub data Note { star: StarId, passage: Passage, degrees: F64, whereabouts: Whereabouts }
+pub Note is Json
+
+pub data Notebook {
+  constellations: Constellations = Constellations(),
+  given_names: Map<StarId, Name> = Map(),
+  notes: List<Note> = [],
+  found: List<Island> = [islands.home],
+}
+
+pub Notebook is Json
+
+// Returns whether this earned a new page.
+pub fn Notebook.add_island(edit self, island: Island) -> Bool {
+  claim result == not old @found.has(island)
+  claim if result { @found == old @found + [island] } else { @found == old @found }
+
+  if @found.has(island) { return false }
+  @found.push(island)
+  true
+}
+
+// Watching the same thing from the same waters replaces the earlier note.
+pub fn Notebook.add_note(edit self, note: Note) {
+  @notes.retain(earlier => Note { ..earlier, degrees: note.degrees } != note)
+  @notes.push(note)
+}
+
+pub fn Notebook.has_seen_rise(self, star: StarId) -> Bool {
+  @notes.any(note => note.star == star and note.passage == :rising)
+}
+
+// The stars whose rising she has noted, and so can steer by, from brightest to faintest.
+pub fn Notebook.compass_stars(self) -> List<StarId> {
+  var ids = List<StarId>()
+  for note in @notes {
+    if note.passage == :rising and not ids.has(note.star) { ids.push(note.star) }
+  }
+
+  ids.sorted()
+}
+
+pub fn Notebook.name_star(edit self, star: StarId, name: Name?) {
+  if name is some(given) { @given_names[star] = given } else { @given_names.swap_remove(star) }
+}
+
+// What a star is called, wherever it's mentioned.
+pub fn Notebook.star_name(self, star: StarId) -> Text {
+  claim every each in @constellations.all {
+    if each.has(star) { result.ends_with(" of {each.name}") }
+  }
+
+  given = @given_names.get(star)
+  if @constellations.holding(star) is some(constellation) {
+    return "{given else rank_in(constellation, star)} of {constellation.name}"
+  }
+
+  given else description(star)
+}
+
+fn rank_in(constellation: Constellation, star: StarId) -> Text {
+  brighter = constellation.members().count(other => other < star)
+  "the {ordinal(brighter + 1)} star"
+}
+
+const first_ordinals = [
+  "first", "second", "third", "fourth", "fifth", "sixth", "seventh", "eighth", "ninth",
+]
+
+fn ordinal(number: Int) -> Text {
+  first_ordinals.get(number - 1) else "{number}{ordinal_ending(number / 10 % 10, number % 10)}"
+}
+
+table ordinal_ending(tens: Int, ones: Int) -> Str {
+  1 | _ => "th"
+  _ | 1 => "st"
+  _ | 2 => "nd"
+  _ | 3 => "rd"
+  _ | _ => "th"
+}
+
+pub fn description(id: StarId) -> Text {
+  star = stars.star(id)
+  brightness = if star.magnitude <= 50 {
+    "brilliant"
+  } else if star.is_bright() {
+    "bright"
+  } else {
+    "faint"
+  }
+
+  "a {brightness} {star.tint.name} star"
+}
+
+pub proof fn renaming_reaches_every_star(
+  before: Notebook,
+  renamed: Constellation,
+  to: Name,
+  star: StarId,
+) {
+  require before.constellations.all.has(renamed) and renamed.has(star)
+  claim if after_renaming(before, renamed.name, to) is some(after) {
+    after.star_name(star).ends_with(" of {to}")
+  }
+}
+
+fn after_renaming(take notebook: Notebook, from: Str, to: Name) -> Notebook? {
+  notebook.constellations.rename(from, to) catch _ { return none }
+  notebook
+}

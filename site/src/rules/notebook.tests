@@ -1,0 +1,31 @@
+import ./constellations { Line }
+
+test "a star is called by its look, then its constellation, then its own name" {
+  var book = Notebook {}
+  expect book.star_name(17) == "a bright gold star"
+  expect book.star_name(4) == "a brilliant white star"
+  book.constellations.add(Constellation { name: "the Heron", lines: [Line { from: 17, to: 4 }] })
+  expect book.star_name(17) == "the second star of the Heron"
+  book.name_star(17, "Eye")
+  book.constellations.rename("the Heron", "the Eel")
+  expect book.star_name(17) == "Eye of the Eel"
+  expect book.star_name(4) == "the first star of the Eel"
+  book.constellations.forget("the Eel")
+  expect book.star_name(17) == "Eye"
+  book.name_star(17, none)
+  expect book.star_name(17) == "a bright gold star"
+}
+
+expect [9, 10, 11, 21, 22, 23, 112].map(ordinal).join(" ") == "ninth 10th 11th 21st 22nd 23rd 112th"
+
+test "a note replaces only one of the same thing from the same waters" {
+  var book = Notebook {}
+  first = Note { star: 17, passage: :rising, degrees: 67.0, whereabouts: :at(:oruma) }
+  elsewhere = Note { ..first, whereabouts: :at(:kavu) }
+  overhead = Note { ..first, star: 4, passage: :highest }
+  again = Note { ..first, degrees: 66.0 }
+  for note in [first, elsewhere, overhead, again] { book.add_note(note) }
+  expect book.notes == [elsewhere, overhead, again]
+  expect book.compass_stars() == [17]
+  expect book.has_seen_rise(17) and not book.has_seen_rise(4)
+}
