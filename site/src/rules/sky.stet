@@ -8,7 +8,7 @@ import ./stars { Star }
 const degrees_an_hour = 15.0
 const hours_a_year = 24.0 * 80.0
 const sun_tilt = 14.0
-const first_sun_ascension = 258.0
+const first_sun_ascension = 10.0
 
 // A star that comes this near the top of the sky passes straight overhead.
 pub const overhead_tolerance = 2.0

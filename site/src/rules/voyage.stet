@@ -1,0 +1,160 @@
+// The boat's true place and the time. The sailor is told neither, and has to read the sky.
+import json { Json }
+import ./angles
+import ./globe { Place }
+import ./islands { Island, reef_radius }
+import ./notebook { Note, Passage, Whereabouts }
+import ./sky { Sky }
+import ./stars { StarId }
+
+// These speeds are in degrees an hour.
+pub const boat_speed = 2.5
+const current_speed = 0.3
+
+// A step this short can't jump a reef.
+const longest_step_hours = 0.04
+
+// The voyage begins at dusk, a little before the first guide stars rise.
+const first_hour = 7.1
+const facing_shore = 270.0
+
+pub data Watch { star: StarId, passage: Passage, until: F64 }
+pub type Activity = resting | sailing | mooring | watching(Watch)
+pub type Event = anchored(Island) | seen(Note)
+
+// `port` is the island that was last reached. Until the boat `is_clear` of it, its reef is
+// something to sail around and not a landfall.
+pub type Voyage {
+  pub readonly place: Place,
+  pub readonly hours: F64,
+  pub readonly heading: F64 = facing_shore,
+  pub readonly port: Island,
+  pub readonly activity: Activity = :resting,
+  is_clear: Bool = false,
+}
+
+pub Voyage is Json
+
+pub fn Voyage.new(port: Island = islands.home, hours: F64 = first_hour) -> Voyage {
+  Voyage { place: port.anchorage(), hours, port }
+}
+
+pub fn Voyage.sky(self) -> Sky { Sky(@place, @hours) }
+
+pub fn Voyage.is_at_anchor(self) -> Bool { @place == @port.anchorage() }
+
+pub fn Voyage.steer(edit self, heading: F64) { @heading = heading.floor_mod(360.0) }
+
+pub fn Voyage.hoist_sail(edit self) { @begin(:sailing) }
+pub fn Voyage.rest(edit self) { @begin(:resting) }
+
+// Lowers the sail and waits for a star. It does nothing if that can't be seen from here.
+pub fn Voyage.watch(edit self, star: StarId, passage: Passage) {
+  wait = @hours_until(star, passage) else return
+  @begin(:watching(Watch { star, passage, until: @hours + wait }))
+}
+
+// Returns none if it never happens here, or if the sea or the daylight would hide it.
+pub fn Voyage.hours_until(self, id: StarId, passage: Passage) -> F64? {
+  star = stars.star(id)
+  wait = match passage {
+    :rising => try @sky().hours_until_rising(star)
+    :highest => @sky().hours_until_highest(star)
+  }
+
+  if sky.north_of_overhead(star, @place.latitude).abs() >= 90.0 { return none }
+  if star.magnitude > Sky(@place, @hours + wait).faintest_magnitude() { return none }
+  wait
+}
+
+// Nothing interrupts mooring, or an island could be reached without earning its page.
+fn Voyage.begin(edit self, activity: Activity) {
+  if @activity != :mooring { @activity = activity }
+}
+
+// A sailor who's lost can always retrace her wake, which takes as long as sailing there would.
+pub fn Voyage.turn_back(edit self) {
+  if @activity == :mooring { return }
+  self = Voyage(port: @port, hours: @hours + @place.distance_to(@port.anchorage()) / boat_speed)
+}
+
+// Lets some seconds of the player's time pass.
+pub fn Voyage.advance(edit self, seconds: F64) -> Event? {
+  match @activity {
+    :resting => @hours += seconds / 90.0
+    :sailing => @sail(seconds * 0.3)
+    :mooring => return @moor(seconds * 0.4)
+    :watching(watch) => return @keep_watch(watch, seconds)
+  }
+
+  none
+}
+
+fn Voyage.sail(edit self, hours: F64) {
+  var left = hours
+  while left > 0.0 and @activity == :sailing {
+    @sail_one_step(min(left, longest_step_hours))
+    left -= longest_step_hours
+  }
+}
+
+fn Voyage.sail_one_step(edit self, hours: F64) {
+  @hours += hours
+  next = @place.moved(@heading, boat_speed * hours).moved(current_at(@place), current_speed * hours)
+  island = islands.nearest(next)
+  distance = next.distance_to(island.place())
+  if distance >= reef_radius {
+    @place = next
+    if distance > 1.5 * reef_radius { @is_clear = true }
+  } else if @is_clear {
+    @port = island
+    @activity = :mooring
+  } else {
+    _ = @round_reef(@heading, hours)
+  }
+}
+
+// The bearing that the sea itself moves along.
+fn current_at(place: Place) -> F64 { 2.0 * place.longitude + 3.0 * place.latitude + 40.0 }
+
+fn Voyage.moor(edit self, hours: F64) -> Event? {
+  @hours += hours
+  before = @place
+  if @round_reef(90.0, hours) {
+    self = Voyage(port: @port, hours: @hours)
+    return :anchored(@port)
+  }
+
+  @heading = before.heading_to(@place)
+  none
+}
+
+// Follows the port's reef toward one side of the island, and returns whether it got there.
+fn Voyage.round_reef(edit self, side: F64, hours: F64) -> Bool {
+  from = @port.place().heading_to(@place)
+  wanted = angles.turn(from, side)
+  possible = (boat_speed * hours / reef_radius).to_degrees()
+  @place = @port.place().moved(from + wanted.clamp(-possible, possible), reef_radius)
+  wanted.abs() <= possible
+}
+
+// The hours race by, and slow down as the moment comes.
+fn Voyage.keep_watch(edit self, watch: Watch, seconds: F64) -> Event? {
+  pace = (1.5 * (watch.until - @hours)).clamp(0.3, 5.0)
+  @hours = min(@hours + seconds * pace, watch.until)
+  if @hours < watch.until { return none }
+  @activity = :resting
+  :seen(@observe(watch))
+}
+
+// A note records what the sky shows at this moment.
+fn Voyage.observe(self, watch: Watch) -> Note {
+  direction = @sky().direction_of(stars.star(watch.star))
+  degrees = match watch.passage {
+    :rising => sky.bearing_of(direction)
+    :highest => angles.asin(direction.y)
+  }
+
+  whereabouts: Whereabouts = if @is_at_anchor() { :at(@port) } else { :out_of(@port) }
+  Note { star: watch.star, passage: watch.passage, degrees, whereabouts }
+}

@@ -1,0 +1,92 @@
+import ./directions { Leg }
+import ./signs
+
+// Plays for up to five minutes, or until something happens.
+fn Voyage.play(edit self) -> Event? {
+  for _ in 0..3000 {
+    if @advance(0.1) is some(event) { return event }
+  }
+
+  none
+}
+
+// Uses only what the sailor has: the guide star's rising, and then the birds.
+fn follow(leg: Leg) -> Event? {
+  var voyage = Voyage(port: leg.from)
+  voyage.watch((try leg.guide).id, :rising)
+  some(:seen(note)) = voyage.play() else return none
+  voyage.steer(if leg.side == :ahead { note.degrees } else { note.degrees + 180.0 })
+  voyage.hoist_sail()
+  for _ in 0..200 {
+    if voyage.advance(0.5) is some(event) { return event }
+    if signs.sighting(voyage.place) is some(seen)
+        and seen.island != leg.from
+        and seen.sign != :cloud {
+      voyage.steer(seen.bearing)
+    }
+  }
+
+  none
+}
+
+test "every leg of every page leads to its island, despite the currents" {
+  for island in Island.all {
+    for leg in directions.page(island, Island.all) {
+      expect (leg.from, follow(leg)) == (leg.from, some(Event.anchored(leg.to)))
+    }
+  }
+}
+
+test "a boat gets away from its anchorage on any heading, and never crosses the land" {
+  var voyage = Voyage(port: each(Island.tessil, Island.vatiri, Island.kavu))
+  voyage.steer(F64(each(0..24)) * 15.0)
+  voyage.hoist_sail()
+  for _ in 0..200 {
+    expect voyage.advance(0.05) is none
+    expect voyage.place.distance_to(voyage.port.place()) > reef_radius - 0.01
+  }
+
+  expect voyage.place.distance_to(voyage.port.place()) > 4.0
+}
+
+test "watching a star stops the boat, and notes where it passed" {
+  var voyage = Voyage()
+  voyage.hoist_sail()
+  voyage.watch(34, :highest)
+  some(:seen(note)) = voyage.play() else panic("nothing was seen")
+
+  // Star 34 stands over latitude 32.09, and Oruma is at 22.
+  expect note.degrees.is_near(10.09, 1e-6) and note.whereabouts == :at(:oruma)
+  expect voyage.is_at_anchor() and voyage.activity == :resting
+}
+
+test "nobody waits for what can't be seen" (star: StarId, passage: Passage) {
+  var voyage = Voyage()
+  voyage.watch(star, passage)
+  if voyage.activity is :watching(watch) {
+    expect Sky(voyage.place, watch.until + 1e-6).shows(stars.star(star))
+  } else {
+    expect not stars.star(star).is_bright() or stars.star(star).declination.abs() >= 68.0
+  }
+}
+
+test "no order interrupts a landfall" {
+  var voyage = Voyage()
+  voyage.hoist_sail()
+  while voyage.activity == :sailing {
+    voyage.steer(voyage.place.heading_to(Island.kavu.place()))
+    _ = voyage.advance(0.5)
+  }
+
+  voyage.rest()
+  voyage.hoist_sail()
+  voyage.watch(17, :rising)
+  voyage.turn_back()
+  expect voyage.play() == Event.anchored(:kavu)
+}
+
+test "turning back takes the time that the distance needs" {
+  var voyage = Voyage { ..Voyage(hours: 0.0), place: islands.home.anchorage().moved(180.0, 25.0) }
+  voyage.turn_back()
+  expect voyage.is_at_anchor() and voyage.hours.is_near(10.0, 1e-6)
+}
