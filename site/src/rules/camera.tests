@@ -1,0 +1,18 @@
+test "facing east, south is to the right and higher is up" {
+  camera = Camera(Gaze { bearing: 90.0, pitch: 60.0 }, 1200.0, 800.0)
+  above = camera.project(toward(90.0, 90.0)) else panic("it's in view")
+  south = camera.project(toward(180.0, 0.0)) else panic("it's abeam")
+
+  // The scale is 1100, and something 30 degrees away is tan(15) of that from the middle.
+  expect above.distance_to(Point { x: 600.0, y: 105.26 }) < 0.01
+  expect south.distance_to(Point { x: 1700.0, y: 400.0 }) < 0.01
+  expect camera.on_screen(toward(180.0, 0.0)) is none
+  expect camera.project(toward(270.0, 0.0)) is none
+}
+
+test "the sea's edge is drawn where stars rise" (pitch: u8, bearing: u16) {
+  camera = Camera(Gaze { bearing: 0.0 }.turned(0.0, F64(pitch)), 900.0, 700.0)
+  if camera.project(toward(F64(bearing), 0.0)) is some(point) {
+    expect point.distance_to(camera.horizon().center).is_near(camera.horizon().radius, 1e-6)
+  }
+}
