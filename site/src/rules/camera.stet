@@ -36,7 +36,7 @@ pub fn Camera.new(gaze: Gaze, width: F64, height: F64) -> Camera {
     width,
     height,
     scale: 0.55 * (width + height) * gaze.zoom,
-    center: Point { x: width / 2.0, y: height * (0.64 - 0.14 * min(gaze.pitch / 60.0, 1.0)) },
+    center: Point { x: width / 2.0, y: height * (0.66 - 0.16 * min(gaze.pitch / 60.0, 1.0)) },
     forward: toward(gaze.bearing, gaze.pitch),
     right: toward(gaze.bearing + 90.0, 0.0),
     up: toward(gaze.bearing, gaze.pitch + 90.0),

@@ -1,5 +1,6 @@
 // The view from the deck: the canvas, its frames and its gestures.
 import browser
+import vectors { vec2 }
 import extra/gestures
 import ../paint/brush { Brush }
 import ../paint/scene
@@ -44,7 +45,11 @@ fn animate(canvas: HTMLCanvasElement) {
     last_frame = now
     boat.advance(seconds)
     fit(canvas, pen)
-    scene.paint(Brush { pen, camera: @camera, sky: boat.sky, seconds: now / 1000.0 })
+    scene.paint(
+      Brush { pen, camera: @camera, sky: boat.sky, seconds: now / 1000.0 },
+      boat.sighting,
+      vec2(0.0, 0.0),
+    )
   }
 }
 
