@@ -6,6 +6,10 @@
   --font-sans: "Iowan Old Style", "Palatino Linotype", Palatino, Georgia, "Liberation Serif", serif;
   --font-heading: var(--font-sans);
   --font-size: 17px;
+  --starlight: #ece7da;
+  --gold: #f0cd84;
+  --glass: #0a1226e0;
+  --glass-edge: #b4c8ff38;
 }
 
 .app {
@@ -29,3 +33,56 @@ canvas {
   touch-action: none;
   cursor: grab;
 }
+
+/* The controls float over the canvas, and let the pointer through everywhere else. */
+.overlay {
+  position: absolute;
+  inset: 0;
+  display: flex;
+  flex-direction: column;
+  align-items: start;
+  gap: 0.6rem;
+  padding: 1rem 1.2rem;
+  color: var(--starlight);
+  pointer-events: none;
+}
+
+.overlay button { pointer-events: auto }
+
+.overlay button:not(.primary, .link, .ghost) {
+  background: var(--glass);
+  border: 1px solid var(--glass-edge);
+}
+
+.overlay .helm button[aria-pressed="true"] {
+  color: var(--gold);
+  border-color: var(--gold);
+}
+
+.situation { text-shadow: 0 1px 6px #000 }
+.situation h2 { margin: 0; font-size: 1.5rem; font-weight: normal }
+.situation p { margin: 0; opacity: 0.85 }
+
+.lookout:has(span) {
+  display: flex;
+  align-items: center;
+  gap: 0.8rem;
+  padding: 0.35rem 0.4rem 0.35rem 0.9rem;
+  border: 1px solid #6fd6c088;
+  border-radius: 0.7rem;
+  background: var(--glass);
+  color: #b9f3e4;
+}
+
+.helm {
+  display: flex;
+  flex-flow: row nowrap;
+  align-self: stretch;
+  justify-content: space-between;
+  gap: 0.3rem;
+  margin: auto 0 0;
+  padding: 0;
+  border: 0;
+}
+
+.helm > div { display: flex; gap: 0.3rem }

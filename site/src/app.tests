@@ -1,9 +1,37 @@
-import test_tabs { css, open_tab, wait }
+import test_tabs { becomes_true, css, wait }
+import ./sailor { embark, shown }
 
-test "the sea lies below the afterglow" with test_tabs {
-  tab = open_tab("/")
-  tab.resize(900, 800)
-  wait(100ms)
-  expect tab.color_at(css("canvas"), 100.0, 500.0).r
-    > tab.color_at(css("canvas"), 100.0, 560.0).r + 15
+with test_tabs
+
+test "the helm turns the bow, and looking around doesn't" {
+  tab = embark()
+  expect shown(tab, "#heading") == "Bow west (270°)"
+  tab.click("Turn to port")
+  expect shown(tab, "#heading") == "Bow west (265°)"
+  tab.click("Turn to starboard")
+  tab.press_in(css("canvas"), "right")
+  expect shown(tab, "#heading") == "Bow west (270°)"
+  tab.click("Steer where I look")
+  expect shown(tab, "#heading") == "Bow west-northwest (283°)"
+}
+
+test "the signs of land fade astern, and a lost sailor can turn back" {
+  tab = embark()
+  tab.click("Hoist sail")
+  tab.click("Hurry")
+  for sign in [
+    "Oruma lies astern.",
+    "Terns are flying home, astern.",
+    "A cloud stands still, astern.",
+    "",
+  ] {
+    expect becomes_true(4s, () => shown(tab, "#sign") == sign)
+  }
+
+  tab.click("Lost? Turn back to Oruma")
+  tab.click("Cancel")
+  expect tab.is_visible("Under sail")
+  tab.click("Lost? Turn back to Oruma")
+  tab.click("Turn back")
+  expect tab.is_visible("At anchor off Oruma") and tab.is_disabled("Hurry")
 }

@@ -3,12 +3,13 @@ import browser
 import vectors { Vec2 }
 import ../rules/signs { Sighting }
 import ./brush { Brush }
+import ./canoe { Pose }
 import ./heavens
 import ./land
 import ./sea
 import ./wonders
 
-pub fn paint(brush: Brush, sighting: Sighting?, drift: Vec2<F64>) {
+pub fn paint(brush: Brush, sighting: Sighting?, pose: Pose, drift: Vec2<F64>) {
   brush.pen.line_cap = :round
   brush.pen.line_join = :round
   heavens.paint_air(brush)
@@ -27,4 +28,5 @@ pub fn paint(brush: Brush, sighting: Sighting?, drift: Vec2<F64>) {
   sea.paint_water(brush)
   sea.paint_ripples(brush, drift)
   sea.paint_reflections(brush)
+  canoe.paint_canoe(brush, pose)
 }

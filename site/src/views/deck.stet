@@ -1,6 +1,5 @@
 // The view from the deck: the canvas, its frames and its gestures.
 import browser
-import vectors { vec2 }
 import extra/gestures
 import ../paint/brush { Brush }
 import ../paint/scene
@@ -44,11 +43,13 @@ fn animate(canvas: HTMLCanvasElement) {
     seconds = min(now - last_frame, 500.0) / 1000.0
     last_frame = now
     boat.advance(seconds)
+    eyes.advance(seconds)
     fit(canvas, pen)
     scene.paint(
       Brush { pen, camera: @camera, sky: boat.sky, seconds: now / 1000.0 },
       boat.sighting,
-      vec2(0.0, 0.0),
+      boat.pose,
+      boat.drift,
     )
   }
 }

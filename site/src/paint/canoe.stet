@@ -1,0 +1,132 @@
+// Paints the outrigger canoe around the sailor. Its parts are measured in meters: x to starboard,
+// y toward the bow, and z above the water.
+import browser
+import vectors { Vec3, vec3 }
+import ../rules/angles { cos, sin }
+import ../rules/sky { Direction }
+import ./brush { Brush, Color, ramp, rgb }
+import ./sea
+
+// `sail` goes from 0 when it's furled to 1 when it's spread.
+pub data Pose { heading: F64, sail: F64 }
+
+data Canoe { brush: Brush, pose: Pose }
+
+const half_length = 6.0
+const lantern = vec3(-0.42, 3.9, 1.28)
+const lamplight = rgb(255.0, 176.0, 92.0)
+
+pub fn paint_canoe(brush: Brush, pose: Pose) {
+  canoe = Canoe { brush, pose }
+  canoe.paint_outrigger()
+  canoe.paint_hull()
+  canoe.paint_sail()
+  canoe.paint_lantern()
+}
+
+fn Canoe.seen(self, part: Vec3<F64>) -> Direction {
+  pitching = 0.008 * part.y * (0.9 * @brush.seconds).sin()
+  rolling = 0.015 * part.x * (0.7 * @brush.seconds).sin()
+  (across, along) = (sin(@pose.heading), cos(@pose.heading))
+  height = part.z + pitching + rolling - sea.eye_height
+  vec3(part.x * along + part.y * across, part.y * along - part.x * across, height)
+    .normalize_or_zero()
+}
+
+fn Canoe.wood(self, at: Vec3<F64>, shade: F64) -> Text {
+  lit = lamplight * (0.36 / (1.0 + 0.7 * (at - lantern).length_squared()))
+  ((@brush.by_light(rgb(36.0, 29.0, 32.0), rgb(104.0, 64.0, 52.0)) + lit) * shade).css()
+}
+
+// The outline closes the hairline that would show between two planks.
+fn Canoe.plank(self, corners: [Vec3<F64>], shade: F64) {
+  outline = corners.map(corner => @seen(corner))
+  color = @wood(vec3(0.0, corners[0].y, 0.65), shade)
+  @brush.shape(outline, color)
+  @brush.line(outline, color, 1.0)
+}
+
+// A straight pole looks curved from close by, so it's drawn in short pieces.
+fn Canoe.pole(self, from: Vec3<F64>, to: Vec3<F64>, thickness: F64, shade: F64 = 1.0) {
+  pieces = ((to - from).length() * 3.0).ceil()
+  for i in 0..pieces.to_int_clamped() {
+    (a, b) = (from.mix(to, F64(i) / pieces), from.mix(to, F64(i + 1) / pieces))
+    distance = (a - vec3(0.0, 0.0, sea.eye_height)).length()
+    @brush.line(
+      [@seen(a), @seen(b)],
+      @wood(a, shade),
+      thickness * @brush.camera.scale / (2.0 * distance),
+    )
+  }
+}
+
+// A point on the deck, which narrows and sweeps up toward each end. `side` goes from -1 to 1.
+fn deck_at(side: F64, y: F64) -> Vec3<F64> {
+  along = y.abs() / half_length
+  vec3(side * (0.03 + 0.85 * (1.0 - along.pow(2.4))), y, 0.65 + 0.55 * along.pow(5.0))
+}
+
+fn Canoe.paint_hull(self) {
+  for end in [-1.0, 1.0] {
+    stem = deck_at(0.0, end * half_length)
+    @pole(stem, stem + vec3(0.0, end * 0.15, 0.5), 0.08, shade: 1.3)
+    for step in reverse 0..15 {
+      (near, far) = (end * 0.4 * F64(step), end * 0.4 * F64(step + 1))
+      for (left, right, shade) in [(-1.0, -0.35, 0.7), (-0.35, 0.35, 0.85), (0.35, 1.0, 0.62)] {
+        @plank(
+          [deck_at(left, near), deck_at(left, far), deck_at(right, far), deck_at(right, near)],
+          shade,
+        )
+      }
+
+      if step % 2 == 0 {
+        @pole(deck_at(-1.0, far), deck_at(1.0, far), 0.05, shade: 1.1)
+      }
+
+      for side in [-1.0, 1.0] {
+        @pole(deck_at(side, near), deck_at(side, far), 0.08, shade: 1.3)
+      }
+    }
+  }
+}
+
+fn Canoe.paint_outrigger(self) {
+  @pole(vec3(-2.9, 5.2, 0.1), vec3(-2.9, 6.0, 0.32), 0.15, shade: 0.8)
+  @pole(vec3(-2.9, -5.0, 0.1), vec3(-2.9, 5.2, 0.1), 0.26, shade: 0.8)
+  for y in [-3.6, -2.0, 2.8, 4.3] {
+    elbow = vec3(-2.4, y, 0.7)
+    @pole(elbow, vec3(-2.9, y, 0.15), 0.08)
+    @pole(deck_at(-1.0, y), elbow, 0.08)
+  }
+}
+
+// The sail is a crab claw, whose two spars open like a fan. Stars show through its matting.
+fn Canoe.sail_at(self, across: F64, up: F64) -> Vec3<F64> {
+  lean = 14.0 + across * (3.0 + 36.0 * @pose.sail)
+  belly = 4.0 * across * (1.0 - across) * @pose.sail
+  reach = up * (3.7 - 0.8 * belly)
+  deck_at(1.0, 4.5) + vec3(reach * sin(lean), 0.3 * belly * up, reach * cos(lean))
+}
+
+fn Canoe.paint_sail(self) {
+  matting = @brush.by_light(rgb(112.0, 80.0, 62.0), rgb(214.0, 150.0, 110.0))
+  for i in 0..10 {
+    (left, right) = (F64(i) / 10.0, F64(i + 1) / 10.0)
+    heights = [0.0, 0.25, 0.5, 0.75, 1.0]
+    strip = heights.map(up => @sail_at(left, up)) + heights.map(up => @sail_at(right, 1.0 - up))
+    @brush.shape(
+      strip.map(corner => @seen(corner)),
+      (matting * (1.0 - 0.12 * F64(i % 2))).css(alpha: 0.72),
+    )
+  }
+
+  for edge in [0.0, 1.0] { @pole(@sail_at(edge, 0.0), @sail_at(edge, 1.04), 0.04) }
+}
+
+fn Canoe.paint_lantern(self) {
+  @pole(vec3(lantern.x, lantern.y, 0.72), lantern, 0.03)
+  at = @brush.camera.project(@seen(lantern)) else return
+  size = @brush.camera.scale * (1.0 + 0.05 * (7.0 * @brush.seconds).sin())
+  @brush.glow(at, 0.06 * size, lamplight, 0.55)
+  @brush.disc(at, 0.005 * size, "#ffe9bd")
+}

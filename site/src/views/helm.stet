@@ -1,0 +1,60 @@
+// What the sailor can tell about her boat, and the controls that sail it.
+import icons { Icon }
+import ../rules/islands
+import ../rules/words
+import ../state/boat
+import ../state/eyes
+import ../state/orders
+
+pub view Situation() {
+  <header class="situation">
+    <h2>{words.situation(boat.voyage)}</h2>
+    <p>
+      <span id="date">{words.date(boat.voyage)}</span>
+      " · "
+      <span id="heading">"Bow {words.bearing(boat.voyage.heading)}"</span>
+    </p>
+    if not boat.voyage.is_at_anchor() and not boat.is_mooring {
+      <button class="link" on.click={orders.turn_back()}>
+        "Lost? Turn back to {boat.voyage.port.title}"
+      </button>
+    }
+  </header>
+}
+
+pub view Lookout() {
+  <div class="lookout" role="status">
+    if boat.sighting is some(seen) and not boat.voyage.is_at_anchor() and not boat.is_mooring {
+      <span id="sign">{words.lookout(seen, boat.voyage.heading, [islands.home])}</span>
+      <button class="small" on.click={eyes.follow(:land)}><Icon name={icons.eye}/>"Look"</button>
+    }
+  </div>
+}
+
+pub view Helm() {
+  <fieldset class="helm" aria-label="Helm" disabled={boat.is_mooring}>
+    <div>
+      <button class="icon" aria-label="Turn to port" on.click={orders.steer_to_port()}>
+        <Icon name={icons.chevron_left}/>
+      </button>
+      <button on.click={orders.steer_by_eye()}>"Steer where I look"</button>
+      <button class="icon" aria-label="Turn to starboard" on.click={orders.steer_to_starboard()}>
+        <Icon name={icons.chevron_right}/>
+      </button>
+    </div>
+    <div>
+      <button
+        class="icon"
+        aria-label="Hurry"
+        aria-pressed={boat.is_hurrying}
+        disabled={not boat.is_sailing}
+        on.click={boat.toggle_hurry()}
+      >
+        <Icon name={icons.fast_forward}/>
+      </button>
+      <button class="primary" on.click={boat.toggle_sail()}>
+        if boat.is_sailing { "Lower sail" } else { "Hoist sail" }
+      </button>
+    </div>
+  </fieldset>
+}
