@@ -86,3 +86,48 @@ canvas {
 }
 
 .helm > div { display: flex; gap: 0.3rem }
+
+.situation .rising { color: var(--gold); font-style: italic }
+
+.sky-card {
+  position: absolute;
+  inset: 1rem 1rem auto auto;
+  display: grid;
+  gap: 0.45rem;
+  width: 18.5rem;
+  max-height: calc(100% - 5rem);
+  padding: 0.7rem 0.9rem 0.9rem;
+  overflow: auto;
+  overflow-wrap: anywhere;
+  border: 1px solid var(--glass-edge);
+  border-radius: 0.8rem;
+  background: var(--glass);
+  pointer-events: auto;
+}
+
+.sky-card header { display: flex; align-items: center; justify-content: space-between }
+.sky-card :is(h3, p) { margin: 0 }
+.sky-card h3 { color: var(--tint, var(--gold)); font-size: 1.15rem; font-weight: normal }
+
+.choices {
+  display: grid;
+  grid-template-columns: 1fr 1fr;
+  gap: 0.35rem;
+  margin: 0;
+  padding: 0;
+  border: 0;
+}
+
+.choices button { width: 100% }
+.notes { margin: 0; padding: 0; list-style: none; font-size: 0.92rem }
+.notes:not(:has(li)) { position: absolute }
+.aside { font-size: 0.92rem; font-style: italic; opacity: 0.78 }
+.sentence::first-letter { text-transform: uppercase }
+
+.tint-blue { --tint: light-dark(#24589f, #a6c8ff) }
+.tint-white { --tint: light-dark(#4a5268, #ecf1ff) }
+.tint-gold { --tint: light-dark(#7d5c00, #ffde82) }
+.tint-amber { --tint: light-dark(#9a4d08, #ffb56b) }
+.tint-red { --tint: light-dark(#a62c26, #ff918a) }
+.tint-green { --tint: light-dark(#176b48, #80f5be) }
+.tint-violet { --tint: light-dark(#6c3aa8, #d3a6ff) }

@@ -1,6 +1,8 @@
 import widgets/dialog
+import ./state/eyes
 import ./views/deck { Deck }
 import ./views/helm { Helm, Lookout, Situation }
+import ./views/star_card { StarCard }
 
 view Page() {
   <div class="app dark">
@@ -9,6 +11,7 @@ view Page() {
       <div class="overlay">
         <Situation/>
         <Lookout/>
+        if eyes.chosen is some(id) { <StarCard key={id} id={id}/> }
         <Helm/>
       </div>
     </main>

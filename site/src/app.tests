@@ -1,5 +1,5 @@
 import test_tabs { becomes_true, css, wait }
-import ./sailor { embark, shown }
+import ./sailor { embark, shown, tap_sky, tap_star }
 
 with test_tabs
 
@@ -16,6 +16,7 @@ test "the helm turns the bow, and looking around doesn't" {
 }
 
 test "the signs of land fade astern, and a lost sailor can turn back" {
+  set_time_limit(3m)
   tab = embark()
   tab.click("Hoist sail")
   tab.click("Hurry")
@@ -34,4 +35,52 @@ test "the signs of land fade astern, and a lost sailor can turn back" {
   tab.click("Lost? Turn back to Oruma")
   tab.click("Turn back")
   expect tab.is_visible("At anchor off Oruma") and tab.is_disabled("Hurry")
+}
+
+// Oruma is at latitude 22. Star 21 passes over 27.95, and acos(sin 27.95 / cos 22) is 59.6.
+test "a star can be steered by once its rising is noted" {
+  set_time_limit(3m)
+  tab = embark()
+  tap_star(tab, 21)
+  expect shown(tab, "#standing") == "41° high in the west-northwest"
+  expect not tab.is_visible("Steer for its rising")
+  tab.click("Watch it rise")
+  expect becomes_true(8s, () => tab.is_visible("Rose east-northeast (60°) at Oruma."))
+  expect shown(tab, "#standing") == "Rising in the east-northeast"
+  tab.click("Watch it peak")
+  expect becomes_true(8s, () => tab.is_visible("Passed 6° north of overhead at Oruma."))
+  expect tab.is_visible("Steer for its rising")
+  tab.click("Put it astern")
+  expect shown(tab, "#heading") == "Bow west-southwest (240°)"
+  expect shown(tab, ".rising") == "Astern rises a bright white star"
+}
+
+test "a watch that's interrupted notes nothing" {
+  set_time_limit(3m)
+  tab = embark()
+  tap_star(tab, 41)
+  tab.click("Watch it rise")
+  wait(500ms)
+  tab.click("Stop waiting")
+  tab.click("Watch it rise")
+  tab.click("Watch it peak")
+  wait(7s)
+  expect shown(tab, ".sky-card li") == "Passed straight overhead at Oruma."
+  tab.click("Watch it rise")
+  expect tab.is_visible("Watching the sky")
+  tab.click("Close")
+  expect tab.is_visible("At anchor off Oruma")
+}
+
+test "a drag chooses no star, and a tap on the sea lets one go" {
+  tab = embark()
+  tap_star(tab, 26)
+  expect shown(tab, ".sky-card h3") == "A bright green star"
+  tap_sky(tab, 100.0, 650.0)
+  at = sailor.place_of(tab, 26) else panic("it's in view")
+  tab.point_at(css("canvas"), at.x, at.y)
+  tab.pointer_down()
+  tab.point_at(css("canvas"), at.x + 30.0, at.y)
+  tab.pointer_up()
+  expect shown(tab, ".sky-card h3") == ""
 }

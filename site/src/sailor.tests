@@ -1,5 +1,8 @@
 // Steps that the page tests share.
 import test_tabs { BrowserTab, css, open_blank_tab, wait }
+import ./rules/camera { Camera, Gaze, Point }
+import ./rules/stars { StarId }
+import ./rules/voyage { Voyage }
 
 // Every frame is painted, so tests run few of them.
 pub fn embark() -> BrowserTab {
@@ -12,3 +15,23 @@ pub fn embark() -> BrowserTab {
 }
 
 pub fn shown(tab: BrowserTab, selector: Str) -> Text { tab.texts(css(selector)).join(" | ") }
+
+pub fn tap_sky(tab: BrowserTab, x: F64, y: F64) {
+  tab.point_at(css("canvas"), x, y)
+  tab.pointer_down()
+  tab.pointer_up()
+}
+
+// Where a star should be on the screen, for a sailor who's facing the bow.
+pub fn place_of(tab: BrowserTab, id: StarId, voyage: Voyage = Voyage()) -> Point? {
+  box = tab.bounding_box(css("canvas"))
+  camera = Camera(Gaze { bearing: voyage.heading }, box.width, box.height)
+  if not voyage.sky().shows(stars.star(id)) { return none }
+  camera.on_screen(voyage.sky().direction_of(stars.star(id)))
+}
+
+// Taps a star that's in the opening view.
+pub fn tap_star(tab: BrowserTab, id: StarId) {
+  at = place_of(tab, id) else panic("star {id} isn't in view")
+  tap_sky(tab, at.x, at.y)
+}

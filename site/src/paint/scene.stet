@@ -1,17 +1,46 @@
 // Paints one frame, from the farthest things to the nearest.
 import browser
 import vectors { Vec2 }
+import ../rules/globe { Latitude }
+import ../rules/notebook { Notebook }
 import ../rules/signs { Sighting }
+import ../rules/stars { StarId }
 import ./brush { Brush }
 import ./canoe { Pose }
 import ./heavens
 import ./land
+import ./marks
 import ./sea
 import ./wonders
 
-pub fn paint(brush: Brush, sighting: Sighting?, pose: Pose, drift: Vec2<F64>) {
+pub data Scene {
+  latitude: Latitude,
+  sighting: Sighting?,
+  pose: Pose,
+  drift: Vec2<F64>,
+  chosen: StarId?,
+}
+
+pub fn Scene.paint(self, brush: Brush, book: Notebook) {
   brush.pen.line_cap = :round
   brush.pen.line_join = :round
+  paint_sky(brush)
+  marks.paint_zenith(brush)
+  if @chosen is some(star) { marks.paint_chosen(brush, star) }
+  if @sighting is some(seen) {
+    land.paint_cloud(brush, seen)
+    land.paint_island(brush, seen)
+    land.paint_birds(brush, seen)
+  }
+
+  sea.paint_water(brush)
+  sea.paint_ripples(brush, @drift)
+  sea.paint_reflections(brush)
+  canoe.paint_canoe(brush, @pose)
+  marks.paint_compass(brush, book, @latitude)
+}
+
+fn paint_sky(brush: Brush) {
   heavens.paint_air(brush)
   brush.pen.global_composite_operation = :lighter
   wonders.paint_river(brush)
@@ -19,14 +48,4 @@ pub fn paint(brush: Brush, sighting: Sighting?, pose: Pose, drift: Vec2<F64>) {
   heavens.paint_sun(brush)
   heavens.paint_stars(brush)
   brush.pen.global_composite_operation = :source_over
-  if sighting is some(seen) {
-    land.paint_cloud(brush, seen)
-    land.paint_island(brush, seen)
-    land.paint_birds(brush, seen)
-  }
-
-  sea.paint_water(brush)
-  sea.paint_ripples(brush, drift)
-  sea.paint_reflections(brush)
-  canoe.paint_canoe(brush, pose)
 }

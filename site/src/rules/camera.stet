@@ -1,6 +1,7 @@
 // Maps the sky to the screen. The projection is stereographic, which keeps a constellation's shape
 // wherever it's drawn, even straight overhead.
-import ./sky { Direction, toward }
+import ./sky { Direction, Sky, toward }
+import ./stars { StarId }
 
 // Just above level, the horizon is a very large circle, and never a line that needs its own case.
 pub const lowest_pitch = 1.0
@@ -70,4 +71,20 @@ pub data Circle { center: Point, radius: F64 }
 pub fn Camera.horizon(self) -> Circle {
   radius = @scale / @forward.z
   Circle { center: Point { x: @center.x, y: @center.y - radius * @up.z }, radius }
+}
+
+// The visible star that a tap at this point most likely means. A bright one is easier to hit.
+pub fn Camera.pick(self, now: Sky, at: Point, reach: F64) -> StarId? {
+  var best: StarId? = none, best_miss = reach
+  for star in stars.catalog {
+    if not now.shows(star) { continue }
+    point = @on_screen(now.direction_of(star)) else continue
+    miss = point.distance_to(at) * (if star.is_bright() { 0.5 } else { 1.0 })
+    if miss < best_miss {
+      best = star.id
+      best_miss = miss
+    }
+  }
+
+  best
 }

@@ -1,3 +1,5 @@
+import ./voyage { Voyage }
+
 test "facing east, south is to the right and higher is up" {
   camera = Camera(Gaze { bearing: 90.0, pitch: 60.0 }, 1200.0, 800.0)
   above = camera.project(toward(90.0, 90.0)) else panic("it's in view")
@@ -14,5 +16,15 @@ test "the sea's edge is drawn where stars rise" (pitch: u8, bearing: u16) {
   camera = Camera(Gaze { bearing: 0.0 }.turned(0.0, F64(pitch)), 900.0, 700.0)
   if camera.project(toward(F64(bearing), 0.0)) is some(point) {
     expect point.distance_to(camera.horizon().center).is_near(camera.horizon().radius, 1e-6)
+  }
+}
+
+test "a tap on a star picks it, unless the sea or the daylight hides it" (id: StarId, hours: u8) {
+  now = Voyage(hours: F64(hours)).sky()
+  direction = now.direction_of(stars.star(id))
+  gaze = Gaze { bearing: sky.bearing_of(direction) }.turned(0.0, sky.altitude_of(direction))
+  camera = Camera(gaze, 900.0, 700.0)
+  if camera.on_screen(direction) is some(at) {
+    expect (camera.pick(now, at, 12.0) == id) == now.shows(stars.star(id))
   }
 }

@@ -2,8 +2,10 @@
 import ./angles
 import ./globe
 import ./islands { Island }
+import ./notebook { Note }
 import ./signs { Sighting }
 import ./sky { Sky }
+import ./stars { Star }
 import ./voyage { Voyage }
 
 const compass_points = [
@@ -64,4 +66,41 @@ pub fn lookout(seen: Sighting, heading: F64, found: [Island]) -> Text {
     :birds => "Terns are flying home, {direction}."
     :cloud => "A cloud stands still, {direction}."
   }
+}
+
+pub fn observation(note: Note) -> Text {
+  waters = match note.whereabouts {
+    :at(island) => "at {island.title}"
+    :out_of(island) => "at sea out of {island.title}"
+  }
+
+  side = if note.degrees > 0.0 { "north" } else { "south" }
+  match note.passage {
+    :rising => "Rose {bearing(note.degrees)} {waters}."
+    :highest if note.degrees.abs() <= sky.overhead_tolerance => "Passed straight overhead {waters}."
+    :highest => "Passed {whole(note.degrees.abs())}° {side} of overhead {waters}."
+  }
+}
+
+pub fn standing(now: Sky, star: Star) -> Text {
+  direction = now.direction_of(star)
+  height = sky.altitude_of(direction)
+  if height <= -0.5 { return "Below the horizon" }
+  if star.magnitude > now.faintest_magnitude() { return "Hidden by daylight" }
+  if height >= 90.0 - sky.overhead_tolerance { return "Straight overhead" }
+  point = compass(sky.bearing_of(direction))
+  if height >= 3.0 { return "{whole(height)}° high in the {point}" }
+  if direction.x > 0.0 { "Rising in the {point}" } else { "Setting in the {point}" }
+}
+
+// Why a star's rising or its peak can't be watched, if it can't.
+pub fn hindrance(voyage: Voyage, star: Star) -> Str? {
+  has_peak = voyage.hours_until(star.id, :highest) is not none
+  if sky.rising_bearing(star, voyage.place.latitude) is none {
+    is_up = voyage.sky().direction_of(star).z > 0.0
+    return if is_up { "In these waters it never sets." } else { "In these waters it never rises." }
+  }
+
+  if has_peak and voyage.hours_until(star.id, :rising) is not none { return none }
+  "Daylight hides part of its path."
 }

@@ -2,8 +2,10 @@
 import vectors { vec2 }
 import ../paint/canoe { Pose }
 import ../rules/angles
+import ../rules/notebook { Passage }
 import ../rules/signs
-import ../rules/voyage { Voyage }
+import ../rules/stars { StarId }
+import ../rules/voyage { Event, Voyage }
 
 const hurried_pace = 4.0
 
@@ -19,13 +21,14 @@ pub live sighting = signs.sighting(@voyage.place)
 pub live is_sailing = @voyage.activity == :sailing
 pub live is_mooring = @voyage.activity == :mooring
 
-pub fn advance(seconds: F64) {
+pub fn advance(seconds: F64) -> Event? {
   was_open_sea = @sighting is none
-  _ = @voyage.advance(if @is_hurrying { hurried_pace * seconds } else { seconds })
+  happened = @voyage.advance(if @is_hurrying { hurried_pace * seconds } else { seconds })
 
   // Nobody should hurry past the first sign of land.
   if not @is_sailing or (was_open_sea and @sighting is not none) { @is_hurrying = false }
   ease_pose(seconds)
+  happened
 }
 
 fn ease_pose(seconds: F64) {
@@ -45,3 +48,9 @@ pub fn toggle_sail() {
 pub fn toggle_hurry() { @is_hurrying = @is_sailing and not @is_hurrying }
 
 pub fn turn_back() { @voyage.turn_back() }
+
+pub fn watch(star: StarId, passage: Passage) { @voyage.watch(star, passage) }
+
+pub fn stop_watching() {
+  if @voyage.activity is :watching(_) { @voyage.rest() }
+}

@@ -1,7 +1,34 @@
 // What the sailor can do that involves more than one part of the page's state.
 import widgets/dialog
+import ../rules/directions { Side }
+import ../rules/notebook { Passage }
+import ../rules/sky
+import ../rules/stars { StarId }
 import ./boat
+import ./book
 import ./eyes
+
+pub fn advance(seconds: F64) {
+  if boat.advance(seconds) is some(:seen(note)) { book.add_note(note) }
+  eyes.advance(seconds)
+}
+
+// A watch is kept only for the chosen star, so choosing another ends it.
+pub fn choose(star: StarId?) {
+  if star != eyes.chosen { boat.stop_watching() }
+  eyes.choose(star)
+}
+
+pub fn watch(star: StarId, passage: Passage) {
+  boat.watch(star, passage)
+  eyes.follow(if passage == :rising { :rising(star) } else { :highest(star) })
+}
+
+pub fn steer_by_star(star: StarId, side: Side) {
+  rising = sky.rising_bearing(stars.star(star), boat.voyage.place.latitude) else return
+  choose(none)
+  steer(if side == :ahead { rising } else { rising + 180.0 })
+}
 
 pub fn steer(heading: F64) {
   boat.steer(heading)

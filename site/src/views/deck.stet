@@ -2,10 +2,12 @@
 import browser
 import extra/gestures
 import ../paint/brush { Brush }
-import ../paint/scene
-import ../rules/camera { Camera }
+import ../paint/scene { Scene }
+import ../rules/camera { Camera, Point }
 import ../state/boat
+import ../state/book
 import ../state/eyes
+import ../state/orders
 
 var pointers = gestures.Pointers()
 var size = (800.0, 600.0)
@@ -20,14 +22,26 @@ pub view Deck() {
     on.mount={await animate(element)}
     on.pointerdown={if event.button == 0 { @pointers.press(event) }}
     on.pointermove={if @pointers.move(event) is some(motion) { eyes.drag(motion, @camera) }}
-    on.pointerup={@pointers.lift(event)}
+    on.pointerup={lift(event)}
     on.pointercancel={@pointers.cancel(event)}
     on.wheel.prevent={eyes.drag(gestures.wheel(event, always_zooms: true), @camera)}
     on.keydown={press_key(event)}
   ></canvas>
 }
 
+fn lift(event: PointerEvent) {
+  if @pointers.lift(event) {
+    tap(Point { x: event.x, y: event.y }, if event.touch { 20.0 } else { 12.0 })
+  }
+}
+
+fn tap(at: Point, reach: F64) { orders.choose(@camera.pick(boat.sky, at, reach)) }
+
 fn press_key(event: KeyEvent) {
+  if event.key == "Enter" {
+    return tap(Point { x: @camera.width / 2.0, y: @camera.height / 2.0 }, 90.0)
+  }
+
   motion = gestures.key(event, @camera.width, @camera.height) else return
   event.prevent_default()
   eyes.drag(motion, @camera)
@@ -42,16 +56,22 @@ fn animate(canvas: HTMLCanvasElement) {
     // A hidden tab gets no frames, so a long gap counts as a short one.
     seconds = min(now - last_frame, 500.0) / 1000.0
     last_frame = now
-    boat.advance(seconds)
-    eyes.advance(seconds)
+    orders.advance(seconds)
     fit(canvas, pen)
-    scene.paint(
-      Brush { pen, camera: @camera, sky: boat.sky, seconds: now / 1000.0 },
-      boat.sighting,
-      boat.pose,
-      boat.drift,
-    )
+    paint(Brush { pen, camera: @camera, sky: boat.sky, seconds: now / 1000.0 })
   }
+}
+
+fn paint(brush: Brush) {
+  scene = Scene {
+    latitude: boat.voyage.place.latitude,
+    sighting: boat.sighting,
+    pose: boat.pose,
+    drift: boat.drift,
+    chosen: eyes.chosen,
+  }
+
+  scene.paint(brush, book.notebook)
 }
 
 // Gives the canvas as many pixels as it covers, up to two for each of the page's.

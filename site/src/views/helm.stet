@@ -1,8 +1,10 @@
 // What the sailor can tell about her boat, and the controls that sail it.
 import icons { Icon }
-import ../rules/islands
+import ../rules/directions
+import ../rules/stars
 import ../rules/words
 import ../state/boat
+import ../state/book
 import ../state/eyes
 import ../state/orders
 
@@ -14,6 +16,8 @@ pub view Situation() {
       " · "
       <span id="heading">"Bow {words.bearing(boat.voyage.heading)}"</span>
     </p>
+    <Rising bearing={boat.voyage.heading} side="Ahead"/>
+    <Rising bearing={boat.voyage.heading + 180.0} side="Astern"/>
     if not boat.voyage.is_at_anchor() and not boat.is_mooring {
       <button class="link" on.click={orders.turn_back()}>
         "Lost? Turn back to {boat.voyage.port.title}"
@@ -22,10 +26,21 @@ pub view Situation() {
   </header>
 }
 
+// Names the brightest star that she knows to rise on this bearing.
+view Rising(bearing: F64, side: Str) {
+  live guide = book.compass_stars.first_where(
+    id => directions.rises_near(stars.star(id), boat.voyage.place.latitude, bearing)
+  )
+
+  if @guide is some(id) {
+    <p class="rising">"{side} rises {book.notebook.star_name(id)}"</p>
+  }
+}
+
 pub view Lookout() {
   <div class="lookout" role="status">
     if boat.sighting is some(seen) and not boat.voyage.is_at_anchor() and not boat.is_mooring {
-      <span id="sign">{words.lookout(seen, boat.voyage.heading, [islands.home])}</span>
+      <span id="sign">{words.lookout(seen, boat.voyage.heading, book.notebook.found)}</span>
       <button class="small" on.click={eyes.follow(:land)}><Icon name={icons.eye}/>"Look"</button>
     }
   </div>

@@ -1,0 +1,65 @@
+// Paints what the sailor knows on top of what she sees.
+import browser
+import ../rules/camera { Point }
+import ../rules/globe { Latitude }
+import ../rules/notebook { Notebook }
+import ../rules/sky { Direction, among_stars, toward }
+import ../rules/stars { StarId }
+import ./brush { Brush }
+import ./heavens
+
+const typeface = `"Iowan Old Style", "Palatino Linotype", Palatino, Georgia, serif`
+const gold = "rgb(240 205 132 / 0.9)"
+const mist = "rgb(190 210 240 / 0.55)"
+
+fn direction_of(brush: Brush, id: StarId) -> Direction { brush.sky.direction_of(stars.star(id)) }
+
+fn label(brush: Brush, text: Str, at: Point, lower: F64, color: Str, size: Int = 14) {
+  brush.pen.font = "italic {size}px {typeface}"
+  brush.pen.text_align = :center
+  brush.pen.fill_style = color
+  brush.pen.fill_text(text, at.x, at.y + lower)
+}
+
+fn ring(brush: Brush, direction: Direction, radius: F64, color: Str) {
+  at = brush.camera.project(direction) else return
+  brush.circle(at, radius)
+  brush.pen.stroke_style = color
+  brush.pen.line_width = 1.2
+  brush.pen.stroke()
+}
+
+// A star that crosses this ring passes straight overhead.
+pub fn paint_zenith(brush: Brush) {
+  zenith = toward(0.0, 90.0)
+  at = brush.camera.project(zenith) else return
+  rim = List.filled_by(25, i => toward(15.0 * F64(i), 90.0 - sky.overhead_tolerance))
+  brush.line(rim, mist, 1.0)
+  label(brush, "overhead", at, 16.0 + 0.022 * brush.camera.scale, mist)
+}
+
+// Rings the chosen star, and dots its path across the sky.
+pub fn paint_chosen(brush: Brush, id: StarId) {
+  star = stars.star(id)
+  for step in 2..=178 {
+    along = brush.sky.seen(among_stars(star.declination, star.ascension + 2.0 * F64(step)))
+    if brush.camera.on_screen(along) is some(at) { brush.disc(at, 0.9, gold) }
+  }
+
+  ring(brush, direction_of(brush, id), 13.0, gold)
+}
+
+// Marks where each star that she has seen rise comes up at this latitude.
+pub fn paint_compass(brush: Brush, book: Notebook, latitude: Latitude) {
+  for i, point in ["north", "east", "south", "west"] {
+    if brush.camera.on_screen(toward(90.0 * F64(i), 0.0)) is some(at) {
+      label(brush, point, at, 24.0, mist)
+    }
+  }
+
+  for id in book.compass_stars() {
+    bearing = sky.rising_bearing(stars.star(id), latitude) else continue
+    pointer = [toward(bearing, -0.3), toward(bearing - 0.6, -1.5), toward(bearing + 0.6, -1.5)]
+    brush.shape(pointer, heavens.color_of(stars.star(id).tint).css())
+  }
+}
