@@ -89,15 +89,21 @@ canvas {
 
 .situation .rising { color: var(--gold); font-style: italic }
 
-.sky-card {
+.sky-cards {
   position: absolute;
   inset: 1rem 1rem auto auto;
   display: grid;
-  gap: 0.45rem;
-  width: 18.5rem;
+  gap: 0.5rem;
+  width: 19.5rem;
   max-height: calc(100% - 5rem);
-  padding: 0.7rem 0.9rem 0.9rem;
   overflow: auto;
+}
+
+.sky-card {
+  position: relative;
+  display: grid;
+  gap: 0.45rem;
+  padding: 0.7rem 0.9rem 0.9rem;
   overflow-wrap: anywhere;
   border: 1px solid var(--glass-edge);
   border-radius: 0.8rem;
@@ -131,3 +137,9 @@ canvas {
 .tint-red { --tint: light-dark(#a62c26, #ff918a) }
 .tint-green { --tint: light-dark(#176b48, #80f5be) }
 .tint-violet { --tint: light-dark(#6c3aa8, #d3a6ff) }
+
+.name-form { display: grid; gap: 0.4rem }
+.name-form p { margin: 0; font-size: 0.92rem }
+.name-form > div { display: flex; gap: 0.35rem }
+
+.toasts { --toasts-inset: auto auto 4.5rem 1rem }

@@ -1,7 +1,10 @@
 import widgets/dialog
+import widgets/toasts
 import ./state/eyes
+import ./state/pencil
 import ./views/deck { Deck }
 import ./views/helm { Helm, Lookout, Situation }
+import ./views/sketch_card { SketchCard }
 import ./views/star_card { StarCard }
 
 view Page() {
@@ -11,10 +14,14 @@ view Page() {
       <div class="overlay">
         <Situation/>
         <Lookout/>
-        if eyes.chosen is some(id) { <StarCard key={id} id={id}/> }
+        <div class="sky-cards">
+          if pencil.draft is not none { <SketchCard/> }
+          if eyes.chosen is some(id) { <StarCard key={id} id={id}/> }
+        </div>
         <Helm/>
       </div>
     </main>
+    <toasts.ToastList/>
     <dialog.ConfirmDialog/>
   </div>
 }

@@ -35,3 +35,14 @@ pub fn tap_star(tab: BrowserTab, id: StarId) {
   at = place_of(tab, id) else panic("star {id} isn't in view")
   tap_sky(tab, at.x, at.y)
 }
+
+pub fn sketch(tab: BrowserTab, ids: [StarId]) {
+  tap_star(tab, ids[0])
+  tab.click("Join to others")
+  for id in ids[1..] { tap_star(tab, id) }
+}
+
+pub fn keep_as(tab: BrowserTab, name: Str) {
+  tab.type(css(".name-form input"), name)
+  tab.click("Keep")
+}

@@ -1,8 +1,10 @@
 // Paints what the sailor knows on top of what she sees.
 import browser
 import ../rules/camera { Point }
+import ../rules/constellations { Line }
 import ../rules/globe { Latitude }
 import ../rules/notebook { Notebook }
+import ../rules/sketch { Figure }
 import ../rules/sky { Direction, among_stars, toward }
 import ../rules/stars { StarId }
 import ./brush { Brush }
@@ -62,4 +64,48 @@ pub fn paint_compass(brush: Brush, book: Notebook, latitude: Latitude) {
     pointer = [toward(bearing, -0.3), toward(bearing - 0.6, -1.5), toward(bearing + 0.6, -1.5)]
     brush.shape(pointer, heavens.color_of(stars.star(id).tint).css())
   }
+}
+
+pub fn paint_names(brush: Brush, book: Notebook) {
+  for constellation in book.constellations.all {
+    for line in constellation.lines { join(brush, line, "rgb(160 205 255 / 0.6)") }
+    points = constellation.members().filter_map(id => risen_at(brush, id))
+    top = points.map(point => point.y).min() else continue
+    middle = points.sum(point => point.x) / F64(points.size)
+    label(
+      brush,
+      constellation.name,
+      Point { x: middle, y: top },
+      -20.0,
+      "rgb(185 218 255 / 0.9)",
+      size: 18,
+    )
+  }
+
+  for id, name in book.given_names {
+    if risen_at(brush, id) is some(at) {
+      label(brush, name, at, 28.0, heavens.color_of(stars.star(id).tint).css())
+    }
+  }
+}
+
+fn risen_at(brush: Brush, id: StarId) -> Point? {
+  direction = direction_of(brush, id)
+  if direction.z < 0.0 { none } else { brush.camera.project(direction) }
+}
+
+pub fn paint_sketch(brush: Brush, figure: Figure) {
+  for line in figure.lines { join(brush, line, gold) }
+  if figure.tip is some(id) { ring(brush, direction_of(brush, id), 11.0, gold) }
+}
+
+// The line follows the curve of the sky, and stops just short of each star.
+fn join(brush: Brush, line: Line, color: Str) {
+  (from, to) = (direction_of(brush, line.from), direction_of(brush, line.to))
+  gap = min(0.014 / (to - from).length(), 0.3)
+  path = List.filled_by(
+    13,
+    i => from.mix(to, gap + (1.0 - 2.0 * gap) * F64(i) / 12.0).normalize_or_zero(),
+  )
+  brush.line(path, color, 1.3)
 }

@@ -4,6 +4,7 @@ import vectors { Vec2 }
 import ../rules/globe { Latitude }
 import ../rules/notebook { Notebook }
 import ../rules/signs { Sighting }
+import ../rules/sketch { Figure }
 import ../rules/stars { StarId }
 import ./brush { Brush }
 import ./canoe { Pose }
@@ -19,6 +20,7 @@ pub data Scene {
   pose: Pose,
   drift: Vec2<F64>,
   chosen: StarId?,
+  figure: Figure,
 }
 
 pub fn Scene.paint(self, brush: Brush, book: Notebook) {
@@ -26,6 +28,8 @@ pub fn Scene.paint(self, brush: Brush, book: Notebook) {
   brush.pen.line_join = :round
   paint_sky(brush)
   marks.paint_zenith(brush)
+  marks.paint_names(brush, book)
+  marks.paint_sketch(brush, @figure)
   if @chosen is some(star) { marks.paint_chosen(brush, star) }
   if @sighting is some(seen) {
     land.paint_cloud(brush, seen)

@@ -1,5 +1,6 @@
 // Puts angles, times and signs of land into a sailor's words.
 import ./angles
+import ./constellations { Refusal, longest_name }
 import ./globe
 import ./islands { Island }
 import ./notebook { Note }
@@ -104,3 +105,12 @@ pub fn hindrance(voyage: Voyage, star: Star) -> Str? {
   if has_peak and voyage.hours_until(star.id, :rising) is not none { return none }
   "Daylight hides part of its path."
 }
+
+pub table refusal(reason: Refusal) -> Str {
+  :no_lines   => "Join at least two stars first."
+  :star_taken => "A star can be in only one constellation."
+  :name_taken => "Another constellation has that name."
+  :forgotten  => "That constellation is no longer in your notebook."
+}
+
+pub const name_advice: Text = "A name needs 1 to {longest_name} characters."

@@ -41,6 +41,8 @@ fn ease_pose(seconds: F64) {
 
 pub fn steer(heading: F64) { @voyage.steer(heading) }
 
+pub fn rest() { @voyage.rest() }
+
 pub fn toggle_sail() {
   if @is_sailing { @voyage.rest() } else { @voyage.hoist_sail() }
 }

@@ -1,6 +1,8 @@
 // The sailor's notebook, which is saved in the browser and shared by every tab.
 import storage
+import ../rules/constellations { Constellation, Name }
 import ../rules/notebook { Note, Notebook }
+import ../rules/stars { StarId }
 
 live saved = storage.slot("notebook", Notebook {})
 
@@ -8,3 +10,7 @@ pub live notebook = @saved.value
 pub live compass_stars = @notebook.compass_stars()
 
 pub fn add_note(note: Note) { @saved.change(it => it.add_note(note)) }
+
+pub fn name_star(star: StarId, name: Name?) { @saved.change(it => it.name_star(star, name)) }
+
+pub fn add_constellation(added: Constellation) { @saved.change(it => it.constellations.add(added)) }

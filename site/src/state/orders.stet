@@ -7,10 +7,23 @@ import ../rules/stars { StarId }
 import ./boat
 import ./book
 import ./eyes
+import ./pencil
 
 pub fn advance(seconds: F64) {
   if boat.advance(seconds) is some(:seen(note)) { book.add_note(note) }
   eyes.advance(seconds)
+}
+
+pub fn tap(star: StarId?) {
+  if pencil.draft is none { return choose(star) }
+  if star is some(id) { pencil.tap(id) }
+}
+
+// The boat stops, since the sky turns too fast to draw on while she's sailing.
+pub fn begin_joining(star: StarId) {
+  choose(none)
+  boat.rest()
+  pencil.begin(star)
 }
 
 // A watch is kept only for the chosen star, so choosing another ends it.

@@ -8,6 +8,7 @@ import ../state/boat
 import ../state/book
 import ../state/eyes
 import ../state/orders
+import ../state/pencil
 
 var pointers = gestures.Pointers()
 var size = (800.0, 600.0)
@@ -35,7 +36,7 @@ fn lift(event: PointerEvent) {
   }
 }
 
-fn tap(at: Point, reach: F64) { orders.choose(@camera.pick(boat.sky, at, reach)) }
+fn tap(at: Point, reach: F64) { orders.tap(@camera.pick(boat.sky, at, reach)) }
 
 fn press_key(event: KeyEvent) {
   if event.key == "Enter" {
@@ -69,6 +70,7 @@ fn paint(brush: Brush) {
     pose: boat.pose,
     drift: boat.drift,
     chosen: eyes.chosen,
+    figure: pencil.figure,
   }
 
   scene.paint(brush, book.notebook)

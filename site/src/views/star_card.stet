@@ -1,5 +1,6 @@
 // The chosen star: what's been noted of it, and what can be done with it.
 import icons { Icon }
+import ../rules/constellations { Name }
 import ../rules/notebook { Passage }
 import ../rules/sky
 import ../rules/stars { StarId }
@@ -7,11 +8,14 @@ import ../rules/words
 import ../state/boat
 import ../state/book
 import ../state/orders
+import ../state/pencil
+import ./name_form { NameForm }
 
 pub view StarCard(id: StarId) {
+  var is_naming = false
   live star = stars.star(id)
 
-  <section class="sky-card" aria-label="Chosen star">
+  <section class="sky-card" aria-label="Chosen star" tabindex="-1">
     <header>
       <h3 class="sentence tint-{@star.tint.name}">{book.notebook.star_name(id)}</h3>
       <button class="ghost icon small" aria-label="Close" on.click={orders.choose(none)}>
@@ -24,19 +28,58 @@ pub view StarCard(id: StarId) {
         if note.star == id { <li>{words.observation(note)}</li> }
       }
     </ul>
-    <fieldset class="choices" disabled={boat.is_mooring}>
-      <Watch id={id} passage={:rising} label="Watch it rise"/>
-      <Watch id={id} passage={:highest} label="Watch it peak"/>
-      if book.notebook.has_seen_rise(id)
-          and sky.rising_bearing(@star, boat.voyage.place.latitude) is not none {
-        <button class="primary small" on.click={orders.steer_by_star(id, :ahead)}>
-          "Steer for its rising"
-        </button>
-        <button class="small" on.click={orders.steer_by_star(id, :astern)}>"Put it astern"</button>
-      }
-    </fieldset>
+    if @is_naming {
+      <Naming id={id} on.done={@is_naming = false}/>
+    } else {
+      <Choices id={id} on.naming={@is_naming = true}/>
+    }
     if words.hindrance(boat.voyage, @star) is some(reason) { <p class="aside">{reason}</p> }
   </section>
+}
+
+view Choices(id: StarId, on.naming) {
+  live rises_here = sky.rising_bearing(stars.star(id), boat.voyage.place.latitude) is not none
+
+  <fieldset class="choices" disabled={boat.is_mooring}>
+    <Watch id={id} passage={:rising} label="Watch it rise"/>
+    <Watch id={id} passage={:highest} label="Watch it peak"/>
+    <button
+      class="small"
+      disabled={book.notebook.constellations.holding(id) is not none or pencil.draft is not none}
+      on.click={orders.begin_joining(id)}
+    >
+      "Join to others"
+    </button>
+    <button class="small" on.click={on.naming()}>"Name this star"</button>
+    if book.notebook.has_seen_rise(id) and @rises_here {
+      <button class="primary small" on.click={orders.steer_by_star(id, :ahead)}>
+        "Steer for its rising"
+      </button>
+      <button class="small" on.click={orders.steer_by_star(id, :astern)}>"Put it astern"</button>
+    }
+  </fieldset>
+}
+
+view Naming(id: StarId, on.done) {
+  var problem = ""
+  live given = book.notebook.given_names.get(id)
+
+  fn give(name: Name?) {
+    book.name_star(id, name)
+    on.done()
+  }
+
+  <NameForm
+    label="Star's name"
+    first={@given else ""}
+    problem={edit @problem}
+    on.name={give(value)}
+    on.cancel={on.done()}
+  >
+    if @given is not none {
+      <button type="button" class="small" on.click={give(none)}>"Remove name"</button>
+    }
+  </NameForm>
 }
 
 view Watch(id: StarId, passage: Passage, label: Str) {
