@@ -91,7 +91,7 @@ canvas {
 
 .sky-cards {
   position: absolute;
-  inset: 1rem 1rem auto auto;
+  inset: auto 1.2rem 3.6rem auto;
   display: grid;
   gap: 0.5rem;
   width: 19.5rem;
@@ -143,3 +143,58 @@ canvas {
 .name-form > div { display: flex; gap: 0.35rem }
 
 .toasts { --toasts-inset: auto auto 4.5rem 1rem }
+
+.notebook {
+  --rule: #8a6d3b55;
+  --rust: #7d3d1c;
+  display: grid;
+  align-content: start;
+  gap: 0.7rem;
+  width: 380px;
+  padding: 1.1rem 1.4rem;
+  overflow: auto;
+  overflow-wrap: anywhere;
+  background: linear-gradient(90deg, #cdbb96, #e6d9bc 5%, #e9dec4 70%, #dfd0af);
+  color: #30271c;
+}
+
+.notebook :is(h1, h2, h3, p) { margin: 0 }
+.notebook h1 { font-size: 1.4rem; font-style: italic; font-weight: normal }
+.notebook h2 { font-size: 1.8rem; font-weight: normal }
+.notebook h3 { color: var(--rust); font-size: 1rem }
+.notebook section { padding-top: 0.5rem; border-top: 1px solid var(--rule); line-height: 1.35 }
+
+.islands { display: flex; flex-wrap: wrap; align-items: center; gap: 0.3rem }
+.islands span { margin-left: auto }
+
+.islands button {
+  padding: 0.1rem 0.6rem;
+  border: 1px solid var(--rule);
+  border-radius: 1rem;
+  font-size: 0.92rem;
+}
+
+.islands button[aria-pressed="true"] { background: #30271c; color: #f2e8d0 }
+
+.island-page { display: grid; gap: 0.5rem; margin-top: 0.5rem }
+.island-page header { display: flex; align-items: baseline; justify-content: space-between }
+.caution { color: var(--rust); font-size: 0.92rem }
+.skyline { width: 9rem; fill: currentColor; opacity: 0.8 }
+
+.star-link {
+  display: block;
+  padding: 0.1rem 0;
+  color: var(--tint);
+  font-style: italic;
+  font-weight: bold;
+  text-align: left;
+  text-decoration: underline dotted;
+  text-underline-offset: 0.2em;
+}
+
+.star-link:hover { text-decoration-style: solid }
+.star-link::before { content: "✦" / ""; display: inline-block; width: 1.2rem; font-style: normal }
+
+.landfall { max-width: min(26rem, 92vw); background: #0d1730; text-align: center }
+.landfall[open] { display: grid; justify-items: center }
+.landfall .skyline { width: 14rem; color: var(--gold) }

@@ -1,9 +1,12 @@
 import widgets/dialog
 import widgets/toasts
 import ./state/eyes
+import ./state/orders
 import ./state/pencil
 import ./views/deck { Deck }
 import ./views/helm { Helm, Lookout, Situation }
+import ./views/landfall { Landfall }
+import ./views/notebook_panel { NotebookPanel }
 import ./views/sketch_card { SketchCard }
 import ./views/star_card { StarCard }
 
@@ -21,6 +24,8 @@ view Page() {
         <Helm/>
       </div>
     </main>
+    <NotebookPanel/>
+    if orders.landfall is some(island) { <Landfall island={island}/> }
     <toasts.ToastList/>
     <dialog.ConfirmDialog/>
   </div>

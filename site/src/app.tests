@@ -12,7 +12,7 @@ test "the helm turns the bow, and looking around doesn't" {
   tab.press_in(css("canvas"), "right")
   expect shown(tab, "#heading") == "Bow west (270°)"
   tab.click("Steer where I look")
-  expect shown(tab, "#heading") == "Bow west-northwest (283°)"
+  expect shown(tab, "#heading") == "Bow west (281°)"
 }
 
 test "the signs of land fade astern, and a lost sailor can turn back" {
@@ -123,4 +123,39 @@ test "a half-typed name doesn't carry over to another star" {
   tab.click("Name this star")
   tab.click("Remove name")
   expect shown(tab, ".sky-card h3") == "A bright green star"
+}
+
+test "the directions lead to Kavu, which earns a page with the way back" {
+  set_time_limit(5m)
+  tab = embark()
+  expect tab.texts(css(".leg h3")) == ["To a rumored island", "To a rumored island"]
+  tab.click("a brilliant white star")
+  tab.click("Watch it rise")
+  expect becomes_true(8s, () => tab.is_visible("Steer for its rising"))
+  tab.click("Steer for its rising")
+  tab.click("Hoist sail")
+  tab.click("Hurry")
+
+  // The first sign of land ends the hurry.
+  expect becomes_true(10s, () => tab.attribute("Hurry", "aria-pressed") == "false")
+  expect shown(tab, "#sign").starts_with("A cloud stands still")
+  tab.click("Hurry")
+  for _ in 0..6 {
+    if not tab.is_visible("Look") { break }
+    tab.click("Look")
+    wait(500ms)
+    if tab.is_visible("Look") { tab.click("Steer where I look") }
+  }
+
+  expect becomes_true(10s, () => tab.is_visible("You have found Kavu"))
+  tab.click("Read its directions")
+  expect shown(tab, "#found") == "2 of 12 islands" and tab.is_visible("At anchor off Kavu")
+  expect tab.texts(css(".leg h3")) == ["To a rumored island", "To Oruma"]
+
+  // Oruma's reef is 20 degrees north and 28 west, or 33 away, and the boat makes 2.5 an hour.
+  expect tab.is_visible("Hold northwest for about 13 hours.")
+  expect tab.texts(css(".leg"))[1].contains("Turn your stern to the rising of")
+  tab.click("Oruma")
+  expect tab.texts(css(".leg h3")) == ["To a rumored island", "To Kavu"]
+  expect tab.is_visible("These directions start from Oruma, but your last port was Kavu.")
 }

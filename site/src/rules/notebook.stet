@@ -34,6 +34,8 @@ pub fn Notebook.add_island(edit self, island: Island) -> Bool {
   true
 }
 
+pub fn Notebook.has_every_island(self) -> Bool { Island.all.all(island => @found.has(island)) }
+
 // Watching the same thing from the same waters replaces the earlier note.
 pub fn Notebook.add_note(edit self, note: Note) {
   @notes.retain(earlier => Note { ..earlier, degrees: note.degrees } != note)

@@ -30,6 +30,7 @@ pub type Voyage {
   pub readonly heading: F64 = facing_shore,
   pub readonly port: Island,
   pub readonly activity: Activity = :resting,
+  pub readonly hours_sailed: F64 = 0.0,
   is_clear: Bool = false,
 }
 
@@ -100,6 +101,7 @@ fn Voyage.sail(edit self, hours: F64) {
 
 fn Voyage.sail_one_step(edit self, hours: F64) {
   @hours += hours
+  @hours_sailed += hours
   next = @place.moved(@heading, boat_speed * hours).moved(current_at(@place), current_speed * hours)
   island = islands.nearest(next)
   distance = next.distance_to(island.place())

@@ -1,13 +1,14 @@
 // Puts angles, times and signs of land into a sailor's words.
 import ./angles
 import ./constellations { Refusal, longest_name }
+import ./directions { Leg }
 import ./globe
 import ./islands { Island }
 import ./notebook { Note }
 import ./signs { Sighting }
 import ./sky { Sky }
 import ./stars { Star }
-import ./voyage { Voyage }
+import ./voyage { Voyage, boat_speed }
 
 const compass_points = [
   "north", "north-northeast", "northeast", "east-northeast",
@@ -114,3 +115,10 @@ pub table refusal(reason: Refusal) -> Str {
 }
 
 pub const name_advice: Text = "A name needs 1 to {longest_name} characters."
+
+pub fn hours(count: F64) -> Text { whole(count).with_noun("hour", "hours") }
+
+pub fn course(leg: Leg) -> Text {
+  distance = leg.from.anchorage().distance_to(leg.to.place()) - islands.reef_radius
+  "Hold {compass(leg.heading)} for about {hours(distance / boat_speed)}."
+}

@@ -1,13 +1,32 @@
 // The sailor's notebook, which is saved in the browser and shared by every tab.
 import storage
 import ../rules/constellations { Constellation, Name }
+import ../rules/islands { Island }
 import ../rules/notebook { Note, Notebook }
 import ../rules/stars { StarId }
+import ./boat
+
+pub table Part | label: Str {
+  directions   | "Directions"
+}
 
 live saved = storage.slot("notebook", Notebook {})
 
 pub live notebook = @saved.value
 pub live compass_stars = @notebook.compass_stars()
+
+// Where it's lying open.
+pub var part = Part.directions
+pub var page = boat.voyage.port
+
+pub fn open_part(opened: Part) { @part = opened }
+
+pub fn open_page(island: Island) {
+  @part = :directions
+  @page = island
+}
+
+pub fn add_island(island: Island) -> Bool { @saved.change(it => it.add_island(island)) }
 
 pub fn add_note(note: Note) { @saved.change(it => it.add_note(note)) }
 

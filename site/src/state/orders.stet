@@ -1,6 +1,7 @@
 // What the sailor can do that involves more than one part of the page's state.
 import widgets/dialog
 import ../rules/directions { Side }
+import ../rules/islands { Island }
 import ../rules/notebook { Passage }
 import ../rules/sky
 import ../rules/stars { StarId }
@@ -9,9 +10,30 @@ import ./book
 import ./eyes
 import ./pencil
 
+// The island whose landfall is being told.
+pub var landfall: Island? = none
+
 pub fn advance(seconds: F64) {
-  if boat.advance(seconds) is some(:seen(note)) { book.add_note(note) }
+  match boat.advance(seconds) {
+    some(:seen(note)) => book.add_note(note)
+    some(:anchored(island)) => arrive(island)
+    none => {}
+  }
+
   eyes.advance(seconds)
+}
+
+fn arrive(island: Island) {
+  is_new = book.add_island(island)
+  book.open_page(island)
+  if is_new or (island == islands.home and book.notebook.has_every_island()) { @landfall = island }
+}
+
+pub fn end_landfall() { @landfall = none }
+
+pub fn find(star: StarId) {
+  choose(star)
+  eyes.follow(:star(star))
 }
 
 pub fn tap(star: StarId?) {

@@ -15,6 +15,9 @@ pub view Situation() {
       <span id="date">{words.date(boat.voyage)}</span>
       " · "
       <span id="heading">"Bow {words.bearing(boat.voyage.heading)}"</span>
+      if not boat.voyage.is_at_anchor() {
+        " · "<span id="sailed">"{words.hours(boat.voyage.hours_sailed)} sailed"</span>
+      }
     </p>
     <Rising bearing={boat.voyage.heading} side="Ahead"/>
     <Rising bearing={boat.voyage.heading + 180.0} side="Astern"/>

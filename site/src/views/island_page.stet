@@ -1,0 +1,78 @@
+// The pages of sailing directions, one for each island that's been found.
+import ../paint/skyline
+import ../rules/directions { Leg }
+import ../rules/islands { Island }
+import ../rules/stars
+import ../rules/words
+import ../state/boat
+import ../state/book
+import ./star_link { StarLink }
+
+pub view IslandPages() {
+  <nav class="islands" aria-label="Islands found">
+    for island in book.notebook.found {
+      <button class="plain" aria-pressed={island == book.page} on.click={book.open_page(island)}>
+        {island.title}
+      </button>
+    }
+    <span id="found" class="aside">"{book.notebook.found.size} of {Island.all.size} islands"</span>
+  </nav>
+  <IslandPage island={book.page}/>
+}
+
+view IslandPage(island: Island) {
+  <article class="island-page">
+    <header><h2>{island.title}</h2><Skyline island={island}/></header>
+    <p class="aside">{islands.tale(island)}</p>
+    if island != boat.voyage.port {
+      <p class="caution">
+        "These directions start from {island.title}, but your last port was {boat.voyage.port.title}."
+      </p>
+    }
+    for leg in directions.page(island, book.notebook.found) { <Directions leg={leg}/> }
+    if directions.overhead_star(stars.catalog, island.place().latitude) is some(star) {
+      <section class="return">
+        <h3>"To find {island.title} again"</h3>
+        <p>
+          "Sail north or south until you lie under "
+          <StarLink id={star.id}/>
+          " as it peaks. Then run east or west."
+        </p>
+      </section>
+    }
+  </article>
+}
+
+view Directions(leg: Leg) {
+  <section class="leg">
+    <h3>
+      if book.notebook.found.has(leg.to) { "To {leg.to.title}" } else { "To a rumored island" }
+    </h3>
+    if leg.guide is some(star) {
+      <p>
+        if leg.side == :ahead {
+          "Steer for the rising of "
+        } else {
+          "Turn your stern to the rising of "
+        }
+        <StarLink id={star.id}/>
+      </p>
+    }
+    <p>{words.course(leg)}</p>
+    if leg.overhead is some(star) {
+      <p>"The land lies under the path of " <StarLink id={star.id}/></p>
+    }
+  </section>
+}
+
+pub view Skyline(island: Island) {
+  <svg class="skyline" viewBox="-1.05 -0.6 2.1 0.62" aria-hidden="true">
+    <polygon
+      points={
+        skyline.outline(island)
+          .map(point => "{point.x.to_fixed(3)},{(-point.y).to_fixed(3)}")
+          .join(" ")
+      }
+    />
+  </svg>
+}
