@@ -147,6 +147,9 @@ canvas {
 .notebook {
   --rule: #8a6d3b55;
   --rust: #7d3d1c;
+  --border: var(--rule);
+  --primary-text: var(--rust);
+  --muted-foreground: #5d503c;
   display: grid;
   align-content: start;
   gap: 0.7rem;
@@ -176,7 +179,7 @@ canvas {
 
 .islands button[aria-pressed="true"] { background: #30271c; color: #f2e8d0 }
 
-.island-page { display: grid; gap: 0.5rem; margin-top: 0.5rem }
+.island-page { display: grid; gap: 0.5rem }
 .island-page header { display: flex; align-items: baseline; justify-content: space-between }
 .caution { color: var(--rust); font-size: 0.92rem }
 .skyline { width: 9rem; fill: currentColor; opacity: 0.8 }
@@ -194,6 +197,15 @@ canvas {
 
 .star-link:hover { text-decoration-style: solid }
 .star-link::before { content: "✦" / ""; display: inline-block; width: 1.2rem; font-style: normal }
+
+.notebook [role="tabpanel"] { display: grid; gap: 0.6rem; margin: 0; padding: 0 }
+.notebook [role="tabpanel"] > section:first-child { border: 0 }
+.notebook li { margin-top: 0.3rem }
+
+.constellation { display: grid; grid-template-columns: 5.2rem 1fr; gap: 0.9rem }
+.portrait { border-radius: 0.5rem; background: #101a36 }
+.portrait line { stroke: #a0cdff99; stroke-width: 0.03 }
+.portrait circle { fill: var(--tint) }
 
 .landfall { max-width: min(26rem, 92vw); background: #0d1730; text-align: center }
 .landfall[open] { display: grid; justify-items: center }

@@ -1,4 +1,6 @@
 import test_tabs { becomes_true, css, wait }
+import ./rules/constellations { Constellation, Line }
+import ./rules/notebook { Note, Notebook }
 import ./sailor { embark, keep_as, shown, sketch, tap_sky, tap_star }
 
 with test_tabs
@@ -158,4 +160,60 @@ test "the directions lead to Kavu, which earns a page with the way back" {
   tab.click("Oruma")
   expect tab.texts(css(".leg h3")) == ["To a rumored island", "To Kavu"]
   expect tab.is_visible("These directions start from Oruma, but your last port was Kavu.")
+}
+
+// Star 4 is the guide from Oruma to Kavu, and star 24 passes over Kavu.
+fn well_used_notebook() -> Notebook {
+  var book = Notebook {}
+  book.constellations.add(Constellation {
+    name: "the Heron",
+    lines: [Line { from: 4, to: 24 }, Line { from: 24, to: 300 }],
+  })
+
+  book.constellations.add(Constellation { name: "the Net", lines: [Line { from: 21, to: 26 }] })
+  book.name_star(24, "Ember")
+  for (star, degrees) in [(4, 126.5), (21, 59.6), (24, 88.1)] {
+    book.add_note(Note { star, passage: :rising, degrees, whereabouts: :at(:oruma) })
+  }
+
+  book
+}
+
+test "renaming a constellation changes its name everywhere, and keeps its stars" {
+  set_time_limit(3m)
+  tab = embark(book: well_used_notebook())
+  tab.click("the first star of the Heron")
+  tab.click("Constellations")
+  tab.click("Rename the Heron")
+  keep_as(tab, "the Net")
+  expect tab.is_visible("Another constellation has that name.")
+  keep_as(tab, "the Eel")
+  expect shown(tab, ".constellation h3") == "the Eel | the Net"
+  expect shown(tab, ".constellation p") == "3 stars | 2 stars"
+  expect tab.count(css(".portrait circle")) == 5 and tab.count(css(".portrait line")) == 3
+  expect shown(tab, ".sky-card h3") == "The first star of the Eel"
+  expect shown(tab, ".rising") == "Astern rises Ember of the Eel"
+  tab.click("Star notes")
+  expect shown(tab, ".rising-notes button")
+    == "the first star of the Net | Ember of the Eel | the first star of the Eel"
+  expect tab.texts(css(".rising-notes span"))[1] == "Rose east (88°) at Oruma."
+  tab.click("Directions")
+  directions =
+    "a bright gold star | a bright white star | the first star of the Eel | Ember of the Eel"
+  expect shown(tab, ".leg button") == directions
+  tab.reload()
+  expect shown(tab, ".leg button") == directions
+}
+
+test "forgetting a constellation asks first, and leaves its stars their own names" {
+  set_time_limit(3m)
+  tab = embark(book: well_used_notebook())
+  tab.click("Constellations")
+  tab.click("Forget the Net")
+  tab.click("Cancel")
+  tab.click("Forget the Heron")
+  tab.click("Forget it")
+  expect shown(tab, ".constellation h3") == "the Net"
+  tab.click("Directions")
+  expect shown(tab, ".leg button").ends_with("a brilliant white star | Ember")
 }

@@ -1,15 +1,18 @@
 // Steps that the page tests share.
+import json
 import test_tabs { BrowserTab, css, open_blank_tab, wait }
 import ./rules/camera { Camera, Gaze, Point }
+import ./rules/notebook { Notebook }
 import ./rules/stars { StarId }
 import ./rules/voyage { Voyage }
 
 // Every frame is painted, so tests run few of them.
-pub fn embark() -> BrowserTab {
+pub fn embark(book: Notebook? = none) -> BrowserTab {
   tab = open_blank_tab()
   tab.resize(1280, 800)
   tab.set_frame_rate(2)
   tab.visit("/")
+  if book is some(saved) { tab.store(:local, "notebook", json.encode(saved)) }
   wait(1500ms)
   tab
 }

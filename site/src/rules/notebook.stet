@@ -42,8 +42,17 @@ pub fn Notebook.add_note(edit self, note: Note) {
   @notes.push(note)
 }
 
+// Risings run along the horizon from north to south, and peaks start with the most nearly overhead.
+pub fn Notebook.notes_of(self, passage: Passage) -> List<Note> {
+  @notes.filter(note => note.passage == passage).sorted_by(note => note.degrees.abs())
+}
+
+pub fn Notebook.latest_note(self, star: StarId, passage: Passage) -> Note? {
+  @notes.last_where(note => note.star == star and note.passage == passage)
+}
+
 pub fn Notebook.has_seen_rise(self, star: StarId) -> Bool {
-  @notes.any(note => note.star == star and note.passage == :rising)
+  @latest_note(star, :rising) is not none
 }
 
 // The stars whose rising she has noted, and so can steer by, from brightest to faintest.

@@ -1,13 +1,16 @@
 // The sailor's notebook, which is saved in the browser and shared by every tab.
 import storage
+import widgets/dialog
 import ../rules/constellations { Constellation, Name }
 import ../rules/islands { Island }
 import ../rules/notebook { Note, Notebook }
 import ../rules/stars { StarId }
 import ./boat
 
-pub table Part | label: Str {
-  directions   | "Directions"
+pub table Part   | label: Str {
+  directions     | "Directions"
+  constellations | "Constellations"
+  notes          | "Star notes"
 }
 
 live saved = storage.slot("notebook", Notebook {})
@@ -33,3 +36,19 @@ pub fn add_note(note: Note) { @saved.change(it => it.add_note(note)) }
 pub fn name_star(star: StarId, name: Name?) { @saved.change(it => it.name_star(star, name)) }
 
 pub fn add_constellation(added: Constellation) { @saved.change(it => it.constellations.add(added)) }
+
+pub fn rename(from: Name, to: Name) { @saved.change(it => it.constellations.rename(from, to)) }
+
+pub action forget(name: Name) {
+  skip if running
+
+  detail = "Its stars keep their own names and notes."
+  if await dialog.confirm(
+    "Forget {name}?",
+    detail: detail,
+    accept: "Forget it",
+    is_destructive: true,
+  ) {
+    @saved.change(it => it.constellations.forget(name))
+  }
+}

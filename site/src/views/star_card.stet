@@ -24,8 +24,10 @@ pub view StarCard(id: StarId) {
     </header>
     <p id="standing" class="aside">{words.standing(boat.sky, @star)}</p>
     <ul class="notes" aria-live="polite">
-      for i, note in book.notebook.notes key i {
-        if note.star == id { <li>{words.observation(note)}</li> }
+      for passage in Passage.all {
+        if book.notebook.latest_note(id, passage) is some(note) {
+          <li>{words.observation(note)}</li>
+        }
       }
     </ul>
     if @is_naming {
