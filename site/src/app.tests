@@ -1,7 +1,8 @@
 import test_tabs { becomes_true, css, wait }
 import ./rules/constellations { Constellation, Line }
+import ./rules/islands { Island }
 import ./rules/notebook { Note, Notebook }
-import ./sailor { embark, keep_as, shown, sketch, tap_sky, tap_star }
+import ./sailor { at_sea, embark, keep_as, shown, sketch, tap_sky, tap_star }
 
 with test_tabs
 
@@ -216,4 +217,43 @@ test "forgetting a constellation asks first, and leaves its stars their own name
   expect shown(tab, ".constellation h3") == "the Net"
   tab.click("Directions")
   expect shown(tab, ".leg button").ends_with("a brilliant white star | Ember")
+}
+
+test "a reload finds the boat where it was, with its sail down" {
+  set_time_limit(3m)
+  tab = embark(voyage: at_sea(-50.0, 0.0, 30.0, 90.0))
+  tab.click("Hoist sail")
+  tab.click("Hurry")
+  wait(3s)
+  tab.reload()
+  expect tab.is_visible("Resting at sea") and shown(tab, "#sailed") == "3 hours sailed"
+  expect shown(tab, "#heading") == "Bow east (90°)" and shown(tab, "#date") == "Day 2, night"
+}
+
+test "two tabs share one boat and one notebook" {
+  set_time_limit(5m)
+  (first, second) = (embark(), embark())
+  sketch(first, [21, 26])
+  sketch(second, [26, 83])
+  keep_as(first, "the Heron")
+  keep_as(second, "the Eel")
+  expect second.is_visible("A star can be in only one constellation.")
+  first.click("Hoist sail")
+  first.click("Hurry")
+  wait(2s)
+  expect first.is_visible("Under sail") and second.is_visible("Resting at sea")
+  expect shown(second, "#sailed") == "2 hours sailed"
+}
+
+test "coming home ends the voyage only once every island is found" {
+  set_time_limit(5m)
+  count = each(11, 12)
+  tab = embark(
+    book: Notebook { found: Island.all[..count] },
+    voyage: at_sea(22.0, 3.0, 900.0, 270.0),
+  )
+  tab.click("Hoist sail")
+  expect becomes_true(10s, () => shown(tab, ".situation h2") == "At anchor off Oruma")
+  expect tab.is_visible("Home, under your own stars") == (count == 12)
+  expect shown(tab, "#found") == "{count} of 12 islands"
 }

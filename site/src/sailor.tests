@@ -7,14 +7,27 @@ import ./rules/stars { StarId }
 import ./rules/voyage { Voyage }
 
 // Every frame is painted, so tests run few of them.
-pub fn embark(book: Notebook? = none) -> BrowserTab {
+pub fn embark(book: Notebook? = none, voyage: Voyage? = none) -> BrowserTab {
   tab = open_blank_tab()
   tab.resize(1280, 800)
   tab.set_frame_rate(2)
-  tab.visit("/")
   if book is some(saved) { tab.store(:local, "notebook", json.encode(saved)) }
+  if voyage is some(saved) { tab.store(:local, "voyage", json.encode(saved)) }
+  tab.visit("/")
   wait(1500ms)
   tab
+}
+
+pub fn at_sea(latitude: F64, longitude: F64, hours: F64, heading: F64) -> Voyage {
+  saved = json.fill(
+    `{"place": {"latitude": ?, "longitude": ?}, "hours": ?, "heading": ?, "port": "oruma"}`,
+    latitude,
+    longitude,
+    hours,
+    heading,
+  )
+
+  json.try_decode<Voyage>(saved) else panic("this is how a voyage is saved")
 }
 
 pub fn shown(tab: BrowserTab, selector: Str) -> Text { tab.texts(css(selector)).join(" | ") }

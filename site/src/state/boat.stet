@@ -1,15 +1,18 @@
 // The voyage that's under way.
+import storage
 import vectors { vec2 }
 import ../paint/canoe { Pose }
 import ../rules/angles
 import ../rules/notebook { Passage }
 import ../rules/signs
 import ../rules/stars { StarId }
-import ../rules/voyage { Event, Voyage }
+import ../rules/voyage { Activity, Event, Voyage }
 
 const hurried_pace = 4.0
 
-pub var voyage = Voyage()
+live saved = storage.slot("voyage", Voyage(), on.outside_change: resume())
+
+pub var voyage = at_rest(@saved.value)
 pub var is_hurrying = false
 
 // These two only shape the picture, which eases toward what the voyage says.
@@ -21,9 +24,32 @@ pub live sighting = signs.sighting(@voyage.place)
 pub live is_sailing = @voyage.activity == :sailing
 pub live is_mooring = @voyage.activity == :mooring
 
+// The sail is down after a reload, and in every tab but the one that's sailing.
+fn at_rest(take earlier: Voyage) -> Voyage {
+  earlier.rest()
+  earlier
+}
+
+fn resume() { @voyage = at_rest(@saved.value) }
+
+// Saving every frame would be wasteful, so this saves after an order, and once for each hour.
+fn change(how: fn(edit Voyage)) {
+  var next = copy @voyage
+  how(edit next)
+  is_worth_saving = landmarks(next) != landmarks(@voyage)
+  @voyage = next
+  if is_worth_saving { @saved.set(next) }
+}
+
+fn landmarks(of: Voyage) -> (F64, F64, Activity, Bool) {
+  (of.hours.floor(), of.heading, of.activity, of.is_at_anchor())
+}
+
 pub fn advance(seconds: F64) -> Event? {
   was_open_sea = @sighting is none
-  happened = @voyage.advance(if @is_hurrying { hurried_pace * seconds } else { seconds })
+  pace = if @is_hurrying and @is_sailing { hurried_pace } else { 1.0 }
+  var happened: Event? = none
+  change(it => happened = it.advance(pace * seconds))
 
   // Nobody should hurry past the first sign of land.
   if not @is_sailing or (was_open_sea and @sighting is not none) { @is_hurrying = false }
@@ -39,20 +65,20 @@ fn ease_pose(seconds: F64) {
   @drift += vec2(angles.sin(@pose.heading), angles.cos(@pose.heading)) * meters
 }
 
-pub fn steer(heading: F64) { @voyage.steer(heading) }
+pub fn steer(heading: F64) { change(it => it.steer(heading)) }
 
-pub fn rest() { @voyage.rest() }
+pub fn rest() { change(it => it.rest()) }
 
 pub fn toggle_sail() {
-  if @is_sailing { @voyage.rest() } else { @voyage.hoist_sail() }
+  if @is_sailing { change(it => it.rest()) } else { change(it => it.hoist_sail()) }
 }
 
 pub fn toggle_hurry() { @is_hurrying = @is_sailing and not @is_hurrying }
 
-pub fn turn_back() { @voyage.turn_back() }
+pub fn turn_back() { change(it => it.turn_back()) }
 
-pub fn watch(star: StarId, passage: Passage) { @voyage.watch(star, passage) }
+pub fn watch(star: StarId, passage: Passage) { change(it => it.watch(star, passage)) }
 
 pub fn stop_watching() {
-  if @voyage.activity is :watching(_) { @voyage.rest() }
+  if @voyage.activity is :watching(_) { change(it => it.rest()) }
 }

@@ -1,0 +1,79 @@
+// These read the canvas itself.
+import json
+import test_tabs { BrowserTab, css, wait }
+import ../rules/camera { Gaze }
+import ../rules/constellations { Constellation, Line }
+import ../rules/notebook { Note, Notebook }
+import ../rules/stars
+import ../rules/voyage { Voyage }
+import ../sailor { at_sea, embark, place_of }
+
+with test_tabs
+
+fn brightness(tab: BrowserTab, x: F64, y: F64) -> Int {
+  color = tab.color_at(css("canvas"), x, y)
+  color.r + color.g + color.b
+}
+
+// Lowering the sail saves the exact place and time.
+fn true_voyage(tab: BrowserTab) -> Voyage {
+  json.try_decode<Voyage>(tab.stored(:local, "voyage") else "") else panic("no voyage was saved")
+}
+
+// The canvas is 900 by 800, so its scale is 935, and 1 degree up in the middle is at (450, 528).
+fn y_of(altitude: F64) -> F64 { 528.0 - 935.0 * ((altitude - 1.0) / 2.0).to_radians().tan() }
+
+// Star 0 is over latitude 55.38, and is due north when 15 * hours + longitude is 313.1.
+test "a star is painted higher for each degree that the boat is farther north" {
+  set_time_limit(3m)
+  (latitude, longitude, hours) = each((0.0, 133.1, 12.0), (15.0, 223.1, 30.0))
+  tab = embark(voyage: at_sea(latitude, longitude, hours, 0.0))
+  y = y_of(90.0 - 55.38 + latitude)
+  expect brightness(tab, 450.0, y) > 650 and brightness(tab, 465.0, y + 15.0) < 450
+}
+
+test "the painted stars keep up with the boat as it sails" {
+  set_time_limit(3m)
+  tab = embark(voyage: at_sea(-40.0, 20.0, 9.0, 20.0))
+  tab.click("Hoist sail")
+  tab.click("Hurry")
+  wait(3s)
+  tab.click("Lower sail")
+  voyage = true_voyage(tab)
+  expect voyage.place.latitude > -33.0
+
+  // The sail and the horizon hide some of the others.
+  points = stars.catalog[..96].filter_map(star => place_of(tab, star.id, voyage: voyage))
+  in_the_open = points.filter(at => 10.0 < at.x < 480.0 and 10.0 < at.y < 500.0)
+  expect in_the_open.size >= 4
+  for at in in_the_open { expect brightness(tab, at.x, at.y) > 600 }
+}
+
+test "a constellation's line and a noted rising are painted" {
+  set_time_limit(3m)
+  var known = Notebook {}
+  is_known = each(false, true)
+  if is_known {
+    known.constellations.add(Constellation { name: "Oar", lines: [Line { from: 17, to: 4 }] })
+    known.add_note(Note { star: 4, passage: :rising, degrees: 126.5, whereabouts: :at(:oruma) })
+  }
+
+  // At the equator, star 4 rises 33.51 degrees south of east.
+  tab = embark(book: known, voyage: at_sea(0.0, 0.0, 12.0, 123.51))
+  tab.click("Hoist sail")
+  tab.click("Lower sail")
+  voyage = true_voyage(tab)
+  expect (brightness(tab, 450.0, y_of(-1.1)) > 650) == is_known
+  (a, b) = (voyage.sky().direction_of(stars.star(17)), voyage.sky().direction_of(stars.star(4)))
+  middle = Camera(Gaze { bearing: 123.51 }, 900.0, 800.0).project((a + b).normalize_or_zero())
+    else panic("it's in view")
+  expect [-1.0, 0.0, 1.0].any(dy => brightness(tab, middle.x, middle.y + dy) > 280) == is_known
+}
+
+test "a cloud is painted on the bearing of land that's beyond the horizon" {
+  set_time_limit(3m)
+
+  // Oruma is 10 degrees due north, which is 30 degrees to port and 250 pixels left of the middle.
+  tab = embark(voyage: at_sea(12.0, 0.0, 12.0, 30.0))
+  expect brightness(tab, 203.0, y_of(2.5)) > brightness(tab, 330.0, y_of(2.5)) + 50
+}
