@@ -34,6 +34,16 @@ canvas {
   cursor: grab;
 }
 
+/* Enter picks the star that's nearest this ring. */
+.deck:has(canvas:focus-visible)::after {
+  content: "";
+  position: absolute;
+  inset: calc(50% - 2rem);
+  border: 1px dashed var(--gold);
+  border-radius: 50%;
+  pointer-events: none;
+}
+
 /* The controls float over the canvas, and let the pointer through everywhere else. */
 .overlay {
   position: absolute;
@@ -54,7 +64,7 @@ canvas {
   border: 1px solid var(--glass-edge);
 }
 
-.overlay .helm button[aria-pressed="true"] {
+.overlay :is(.helm, .tools) button[aria-pressed="true"] {
   color: var(--gold);
   border-color: var(--gold);
 }
@@ -73,6 +83,18 @@ canvas {
   background: var(--glass);
   color: #b9f3e4;
 }
+
+.coach {
+  max-width: 22rem;
+  margin: 0;
+  padding: 0.45rem 0.8rem;
+  border-left: 2px solid var(--gold);
+  border-radius: 0 0.5rem 0.5rem 0;
+  background: #0a1226b0;
+  line-height: 1.3;
+}
+
+.tools { position: absolute; inset: 1rem 1.2rem auto auto; display: flex; gap: 0.3rem }
 
 .helm {
   display: flex;

@@ -1,32 +1,59 @@
+// Islands Under Strange Stars. README.md says how the code is laid out.
+import icons { Icon }
 import widgets/dialog
 import widgets/toasts
+import widgets/tooltips
+import ./state/book
 import ./state/eyes
+import ./state/keys
 import ./state/orders
 import ./state/pencil
 import ./views/deck { Deck }
 import ./views/helm { Helm, Lookout, Situation }
+import ./views/help { Coach, Help }
 import ./views/landfall { Landfall }
 import ./views/notebook_panel { NotebookPanel }
 import ./views/sketch_card { SketchCard }
 import ./views/star_card { StarCard }
 
 view Page() {
-  <div class="app dark">
+  <div class="app dark" on.keydown={keys.press(event)}>
     <main class="deck">
       <Deck/>
       <div class="overlay">
         <Situation/>
         <Lookout/>
+        <Coach/>
         <div class="sky-cards">
           if pencil.draft is not none { <SketchCard/> }
           if eyes.chosen is some(id) { <StarCard key={id} id={id}/> }
         </div>
         <Helm/>
+        <Tools/>
       </div>
     </main>
-    <NotebookPanel/>
+    if book.is_open { <NotebookPanel/> }
     if orders.landfall is some(island) { <Landfall island={island}/> }
+    if orders.is_help_open { <Help/> }
+    <tooltips.Tooltips/>
     <toasts.ToastList/>
     <dialog.ConfirmDialog/>
+  </div>
+}
+
+view Tools() {
+  <div class="tools">
+    <button class="icon" aria-label="Help" data-tip="Help" on.click={orders.show_help(true)}>
+      "?"
+    </button>
+    <button
+      class="icon"
+      aria-label="Show the notebook"
+      data-tip="Notebook"
+      aria-pressed={book.is_open}
+      on.click={book.set_open(not book.is_open)}
+    >
+      <Icon name={icons.book_open}/>
+    </button>
   </div>
 }

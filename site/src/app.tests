@@ -165,19 +165,19 @@ test "the directions lead to Kavu, which earns a page with the way back" {
 
 // Star 4 is the guide from Oruma to Kavu, and star 24 passes over Kavu.
 fn well_used_notebook() -> Notebook {
-  var book = Notebook {}
-  book.constellations.add(Constellation {
+  var known = Notebook {}
+  known.constellations.add(Constellation {
     name: "the Heron",
     lines: [Line { from: 4, to: 24 }, Line { from: 24, to: 300 }],
   })
 
-  book.constellations.add(Constellation { name: "the Net", lines: [Line { from: 21, to: 26 }] })
-  book.name_star(24, "Ember")
+  known.constellations.add(Constellation { name: "the Net", lines: [Line { from: 21, to: 26 }] })
+  known.name_star(24, "Ember")
   for (star, degrees) in [(4, 126.5), (21, 59.6), (24, 88.1)] {
-    book.add_note(Note { star, passage: :rising, degrees, whereabouts: :at(:oruma) })
+    known.add_note(Note { star, passage: :rising, degrees, whereabouts: :at(:oruma) })
   }
 
-  book
+  known
 }
 
 test "renaming a constellation changes its name everywhere, and keeps its stars" {
@@ -256,4 +256,35 @@ test "coming home ends the voyage only once every island is found" {
   expect becomes_true(10s, () => shown(tab, ".situation h2") == "At anchor off Oruma")
   expect tab.is_visible("Home, under your own stars") == (count == 12)
   expect shown(tab, "#found") == "{count} of 12 islands"
+}
+
+test "the keyboard sails the boat and picks a star, but not while a name is being typed" {
+  set_time_limit(3m)
+  tab = embark()
+  tab.press("d")
+  tab.press_in(css("canvas"), "enter")
+  tab.click("Name this star")
+  for key in ["s", "a", "w"] { tab.press_in("Star's name", key) }
+  expect shown(tab, "#heading") == "Bow west (275°)" and tab.is_visible("At anchor off Oruma")
+  tab.press("escape")
+  expect tab.is_visible("Name this star")
+  tab.press("escape")
+  tab.press("s")
+  expect tab.is_visible("Under sail") and not tab.is_visible("Name this star")
+}
+
+test "the voyage waits for the help, and starting over erases everything" {
+  set_time_limit(3m)
+  known = Notebook { ..well_used_notebook(), found: [:oruma, :kavu] }
+  tab = embark(book: known, voyage: at_sea(-50.0, 0.0, 30.0, 90.0))
+  tab.click("Hoist sail")
+  tab.click("Help")
+  wait(3s)
+  expect shown(tab, "#sailed") == "0 hours sailed"
+  tab.click("Start over")
+  tab.click("Erase them")
+  tab.reload()
+  expect shown(tab, "#found") == "1 of 12 islands" and shown(tab, "#date") == "Day 1, dusk"
+  expect shown(tab, ".coach").starts_with("Drag to look around.")
+  expect tab.is_visible("a brilliant white star")
 }

@@ -82,3 +82,8 @@ pub fn watch(star: StarId, passage: Passage) { change(it => it.watch(star, passa
 pub fn stop_watching() {
   if @voyage.activity is :watching(_) { change(it => it.rest()) }
 }
+
+pub fn start_over() {
+  @voyage = Voyage()
+  @saved.set(@voyage)
+}

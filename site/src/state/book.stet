@@ -19,12 +19,16 @@ pub live notebook = @saved.value
 pub live compass_stars = @notebook.compass_stars()
 
 // Where it's lying open.
+pub var is_open = true
 pub var part = Part.directions
 pub var page = boat.voyage.port
+
+pub fn set_open(opened: Bool) { @is_open = opened }
 
 pub fn open_part(opened: Part) { @part = opened }
 
 pub fn open_page(island: Island) {
+  @is_open = true
   @part = :directions
   @page = island
 }
@@ -51,4 +55,9 @@ pub action forget(name: Name) {
   ) {
     @saved.change(it => it.constellations.forget(name))
   }
+}
+
+pub fn start_over() {
+  @saved.set(Notebook {})
+  open_page(islands.home)
 }

@@ -13,7 +13,13 @@ import ./pencil
 // The island whose landfall is being told.
 pub var landfall: Island? = none
 
+pub var is_help_open = false
+
+pub fn show_help(is_shown: Bool) { @is_help_open = is_shown }
+
 pub fn advance(seconds: F64) {
+  // The voyage waits while she reads, or makes up her mind.
+  if @is_help_open or turn_back.running { return }
   match boat.advance(seconds) {
     some(:seen(note)) => book.add_note(note)
     some(:anchored(island)) => arrive(island)
@@ -84,6 +90,25 @@ pub action turn_back() {
     accept: "Turn back",
   ) {
     boat.turn_back()
+    eyes.follow(:bow)
+  }
+}
+
+pub action start_over() {
+  skip if running
+
+  @is_help_open = false
+  detail = "Your constellations, notes and islands will all be erased."
+  if await dialog.confirm(
+    "Start over?",
+    detail: detail,
+    accept: "Erase them",
+    is_destructive: true,
+  ) {
+    pencil.discard()
+    boat.start_over()
+    book.start_over()
+    eyes.choose(none)
     eyes.follow(:bow)
   }
 }

@@ -52,11 +52,21 @@ pub view Lookout() {
 pub view Helm() {
   <fieldset class="helm" aria-label="Helm" disabled={boat.is_mooring}>
     <div>
-      <button class="icon" aria-label="Turn to port" on.click={orders.steer_to_port()}>
+      <button
+        class="icon"
+        aria-label="Turn to port"
+        data-tip="Turn to port"
+        on.click={orders.steer_to_port()}
+      >
         <Icon name={icons.chevron_left}/>
       </button>
       <button on.click={orders.steer_by_eye()}>"Steer where I look"</button>
-      <button class="icon" aria-label="Turn to starboard" on.click={orders.steer_to_starboard()}>
+      <button
+        class="icon"
+        aria-label="Turn to starboard"
+        data-tip="Turn to starboard"
+        on.click={orders.steer_to_starboard()}
+      >
         <Icon name={icons.chevron_right}/>
       </button>
     </div>
@@ -64,6 +74,7 @@ pub view Helm() {
       <button
         class="icon"
         aria-label="Hurry"
+        data-tip="Hurry the hours"
         aria-pressed={boat.is_hurrying}
         disabled={not boat.is_sailing}
         on.click={boat.toggle_hurry()}

@@ -1,0 +1,20 @@
+import ./notebook { Note }
+
+test "advice leads from the first star to the open sea, and then stops" {
+  var voyage = Voyage(), book = Notebook {}
+  expect next(voyage, book, none) == Advice.pick_guide
+  expect next(voyage, book, 500) == Advice.pick_guide
+  expect next(voyage, book, 4) == Advice.watch_guide
+  book.add_note(Note { star: 4, passage: :rising, degrees: 126.5, whereabouts: :at(:oruma) })
+  expect next(voyage, book, 4) == Advice.steer
+  voyage.steer(126.5)
+  expect next(voyage, book, none) == Advice.hoist
+  voyage.hoist_sail()
+  _ = voyage.advance(10.0)
+  expect next(voyage, book, none) == Advice.keep_lookout
+  _ = voyage.advance(20.0)
+  expect next(voyage, book, none) == Advice.close_in
+  _ = book.add_island(:kavu)
+  expect next(voyage, book, none) is none
+  expect next(Voyage(port: :kavu), book, none) == Advice.join
+}
