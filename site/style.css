@@ -173,7 +173,7 @@ canvas {
   --primary-text: var(--rust);
   --muted-foreground: #5d503c;
   display: grid;
-  align-content: start;
+  grid-auto-rows: max-content;
   gap: 0.7rem;
   width: 380px;
   padding: 1.1rem 1.4rem;
@@ -232,3 +232,27 @@ canvas {
 .landfall { max-width: min(26rem, 92vw); background: #0d1730; text-align: center }
 .landfall[open] { display: grid; justify-items: center }
 .landfall .skyline { width: 14rem; color: var(--gold) }
+
+/* On a phone the notebook lies under the view, and makes way for a star's card. */
+@media (max-width: 760px) and (orientation: portrait) {
+  .app { flex-direction: column }
+  .app:has(.sky-card) .notebook { display: none }
+  .notebook { width: auto; height: 42%; padding: 0.7rem 1rem; gap: 0.4rem; background: #e9dec4 }
+  .sky-cards { inset: auto 0.7rem 3.8rem; width: auto }
+}
+
+@media (max-width: 760px), (max-height: 500px) {
+  :root { --font-size: 15px }
+  .overlay { padding: 0.7rem; gap: 0.4rem }
+  .tools { inset: 0.7rem 0.7rem auto auto; flex-direction: column }
+  .situation, .coach { margin-right: 3rem }
+  .situation h2, .notebook h1 { font-size: 1.15rem }
+  .notebook h2 { font-size: 1.3rem }
+  .notebook .skyline { width: 5.5rem }
+  .sky-card { gap: 0.2rem; padding: 0.3rem 0.7rem 0.7rem }
+}
+
+@media (max-height: 500px) and (orientation: landscape) {
+  .app:has(.sky-card) .notebook { display: none }
+  .notebook { width: 40% }
+}

@@ -288,3 +288,23 @@ test "the voyage waits for the help, and starting over erases everything" {
   expect shown(tab, ".coach").starts_with("Drag to look around.")
   expect tab.is_visible("a brilliant white star")
 }
+
+test "with reduced motion, the sky doesn't wheel while she waits" {
+  tab = embark()
+  tab.set_reduced_motion(true)
+  tap_star(tab, 21)
+  tab.click("Watch it rise")
+  wait(500ms)
+  expect tab.is_visible("Rose east-northeast (60°) at Oruma.")
+}
+
+test "the helm fits a phone, and a star's card takes the notebook's place" {
+  tab = embark()
+  tab.resize(360, 740)
+  tab.click("a brilliant white star")
+  hoist = tab.bounding_box("Hoist sail")
+  expect hoist.x + hoist.width <= 360.0 and not hoist.overlaps(tab.bounding_box(css(".sky-card")))
+  expect not tab.is_visible("Directions")
+  tab.click("Close")
+  expect tab.is_visible("Directions") and tab.bounding_box(css("[role=tablist]")).height > 24.0
+}

@@ -17,16 +17,19 @@ pub var is_help_open = false
 
 pub fn show_help(is_shown: Bool) { @is_help_open = is_shown }
 
-pub fn advance(seconds: F64) {
+// For someone who asks for less motion, a wait and a turn of the head are over at once.
+pub fn advance(seconds: F64, is_still: Bool) {
+  sweep = if is_still { 100.0 } else { seconds }
+
   // The voyage waits while she reads, or makes up her mind.
   if @is_help_open or turn_back.running { return }
-  match boat.advance(seconds) {
+  match boat.advance(if boat.voyage.activity is :watching(_) { sweep } else { seconds }) {
     some(:seen(note)) => book.add_note(note)
     some(:anchored(island)) => arrive(island)
     none => {}
   }
 
-  eyes.advance(seconds)
+  eyes.advance(sweep)
 }
 
 fn arrive(island: Island) {

@@ -57,9 +57,15 @@ fn animate(canvas: HTMLCanvasElement) {
     // A hidden tab gets no frames, so a long gap counts as a short one.
     seconds = min(now - last_frame, 500.0) / 1000.0
     last_frame = now
-    orders.advance(seconds)
+    is_still = Window.matches_media("(prefers-reduced-motion: reduce)")
+    orders.advance(seconds, is_still)
     fit(canvas, pen)
-    paint(Brush { pen, camera: @camera, sky: boat.sky, seconds: now / 1000.0 })
+    paint(Brush {
+      pen,
+      camera: @camera,
+      sky: boat.sky,
+      seconds: if is_still { 0.0 } else { now / 1000.0 },
+    })
   }
 }
 
