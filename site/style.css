@@ -229,7 +229,14 @@ canvas {
 .portrait line { stroke: #a0cdff99; stroke-width: 0.03 }
 .portrait circle { fill: var(--tint) }
 
-.landfall { max-width: min(26rem, 92vw); background: #0d1730; text-align: center }
+dialog { background: #0d1730 }
+dialog::backdrop { background: #02040c55 }
+
+.help { width: 40rem; max-width: 94vw }
+.help p { color: inherit }
+.help dl { display: grid; grid-template-columns: repeat(auto-fit, minmax(15rem, 1fr)); gap: 0 2rem }
+
+.landfall { max-width: min(26rem, 92vw); margin-top: 6vh; text-align: center }
 .landfall[open] { display: grid; justify-items: center }
 .landfall .skyline { width: 14rem; color: var(--gold) }
 

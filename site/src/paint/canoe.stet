@@ -35,7 +35,7 @@ fn Canoe.seen(self, part: Vec3<F64>) -> Direction {
 
 fn Canoe.wood(self, at: Vec3<F64>, shade: F64) -> Text {
   lit = lamplight * (0.36 / (1.0 + 0.7 * (at - lantern).length_squared()))
-  ((@brush.by_light(rgb(36.0, 29.0, 32.0), rgb(104.0, 64.0, 52.0)) + lit) * shade).css()
+  ((@brush.by_light(rgb(48.0, 38.0, 38.0), rgb(104.0, 64.0, 52.0)) + lit) * shade).css()
 }
 
 // The outline closes the hairline that would show between two planks.
@@ -69,7 +69,7 @@ fn deck_at(side: F64, y: F64) -> Vec3<F64> {
 fn Canoe.paint_hull(self) {
   for end in [-1.0, 1.0] {
     stem = deck_at(0.0, end * half_length)
-    @pole(stem, stem + vec3(0.0, end * 0.15, 0.5), 0.08, shade: 1.3)
+    @pole(stem, stem + vec3(0.0, end * 0.15, 0.32), 0.08, shade: 1.3)
     for step in reverse 0..15 {
       (near, far) = (end * 0.4 * F64(step), end * 0.4 * F64(step + 1))
       for (left, right, shade) in [(-1.0, -0.35, 0.7), (-0.35, 0.35, 0.85), (0.35, 1.0, 0.62)] {
@@ -100,9 +100,9 @@ fn Canoe.paint_outrigger(self) {
   }
 }
 
-// The sail is a crab claw, whose two spars open like a fan. Stars show through its matting.
+// The sail is a crab claw, whose two spars swing up and open like a fan. Stars show through its matting.
 fn Canoe.sail_at(self, across: F64, up: F64) -> Vec3<F64> {
-  lean = 14.0 + across * (3.0 + 36.0 * @pose.sail)
+  lean = 80.0 - 66.0 * @pose.sail + across * (3.0 + 36.0 * @pose.sail)
   belly = 4.0 * across * (1.0 - across) * @pose.sail
   reach = up * (3.7 - 0.8 * belly)
   deck_at(1.0, 4.5) + vec3(reach * sin(lean), 0.3 * belly * up, reach * cos(lean))

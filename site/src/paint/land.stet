@@ -108,8 +108,8 @@ fn fill_puffs(brush: Brush, flat: Flat, seed: Int) {
   for i in 0..46 {
     x = F64(i) / 18.0 - 1.25 + 0.02 * (0.3 * brush.seconds + F64(i + seed)).sin()
     tower = (-3.5 * (x - 0.15) * (x - 0.15)).exp()
-    y = 0.42 * tower * rng.float()
-    radius = 0.04 + (0.05 + 0.12 * tower) * (0.4 + 0.6 * rng.float())
+    y = (0.42 * tower + 0.06 * (1.3 - x.abs())) * rng.float()
+    radius = (0.13 - 0.08 * x.abs() + 0.09 * tower) * (0.4 + 0.6 * rng.float())
     at = brush.camera.project(flat.at(x, y)) else continue
     edge = brush.camera.project(flat.at(x, y + radius)) else continue
     brush.pen.move_to(at.x, at.y)
