@@ -158,6 +158,7 @@ test "the directions lead to Kavu, which earns a page with the way back" {
   // Oruma's reef is 20 degrees north and 28 west, or 33 away, and the boat makes 2.5 an hour.
   expect tab.is_visible("Hold northwest for about 13 hours.")
   expect tab.texts(css(".leg"))[1].contains("Turn your stern to the rising of")
+  expect shown(tab, "#rumors") == "Rumors still to follow: from Oruma."
   tab.click("Oruma")
   expect tab.texts(css(".leg h3")) == ["To a rumored island", "To Kavu"]
   expect tab.is_visible("These directions start from Oruma, but your last port was Kavu.")

@@ -100,7 +100,8 @@ fn Canoe.paint_outrigger(self) {
   }
 }
 
-// The sail is a crab claw, whose two spars swing up and open like a fan. Stars show through its matting.
+// The sail is a crab claw, whose two spars swing up and open like a fan. Stars show through its
+// matting.
 fn Canoe.sail_at(self, across: F64, up: F64) -> Vec3<F64> {
   lean = 80.0 - 66.0 * @pose.sail + across * (3.0 + 36.0 * @pose.sail)
   belly = 4.0 * across * (1.0 - across) * @pose.sail

@@ -1,6 +1,7 @@
 // What a new sailor should try next. It's worked out afresh, so she can do things in any order.
 import ./angles
 import ./directions
+import ./islands
 import ./notebook { Notebook }
 import ./signs
 import ./stars { StarId }
@@ -14,10 +15,12 @@ pub table Advice | sentence: Str {
   keep_lookout   | "Hold your course, and watch for a cloud that stands still."
   close_in       | "A sign of land! Look at it, and then steer where you look."
   join           | "Join a guide star to others, and your directions will call it by your name for them."
+  go_home        | "Every island is found. Carry your star names home to Oruma."
 }
 
 pub fn next(voyage: Voyage, book: Notebook, chosen: StarId?) -> Advice? {
   if voyage.activity == :mooring { return none }
+  if book.has_every_island() and voyage.port != islands.home { return :go_home }
   if book.found.size > 1 {
     return if voyage.is_at_anchor() and book.constellations.all.is_empty() { :join } else { none }
   }

@@ -17,4 +17,5 @@ test "advice leads from the first star to the open sea, and then stops" {
   _ = book.add_island(:kavu)
   expect next(voyage, book, none) is none
   expect next(Voyage(port: :kavu), book, none) == Advice.join
+  expect next(Voyage(port: :wend), Notebook { found: islands.Island.all }, none) == Advice.go_home
 }

@@ -88,3 +88,8 @@ pub fn page(island: Island, found: [Island]) -> List<Leg> {
   back = island.western_neighbors().filter(neighbor => found.has(neighbor))
   (island.eastern_neighbors() + back).map(neighbor => leg(island, neighbor))
 }
+
+// The pages that tell of an island which hasn't been found yet.
+pub fn pages_with_rumors(found: [Island]) -> List<Island> {
+  found.filter(island => island.eastern_neighbors().any(neighbor => not found.has(neighbor)))
+}

@@ -63,3 +63,8 @@ test "a faint star, a distant one and one that never sets are passed over" {
   expect guide_star([Star { ..good, declination: 80.0 }], 30.0, 0.0) is none
   expect guide_star([good, Star { ..good, id: 1 }], 0.0, 90.0) == good
 }
+
+test "an island that was passed by stays a rumor" {
+  expect pages_with_rumors([:oruma, :kavu, :ilune]) == [:oruma, :ilune]
+  expect pages_with_rumors(Island.all).is_empty()
+}

@@ -9,6 +9,9 @@ import ../state/book
 import ./star_link { StarLink }
 
 pub view IslandPages() {
+  live rumors =
+    directions.pages_with_rumors(book.notebook.found).filter(island => island != book.page)
+
   <nav class="islands" aria-label="Islands found">
     for island in book.notebook.found {
       <button class="plain" aria-pressed={island == book.page} on.click={book.open_page(island)}>
@@ -17,6 +20,11 @@ pub view IslandPages() {
     }
     <span id="found" class="aside">"{book.notebook.found.size} of {Island.all.size} islands"</span>
   </nav>
+  if not @rumors.is_empty() {
+    <p id="rumors" class="aside">
+      "Rumors still to follow: {@rumors.map(island => "from {island.title}").join(", ")}."
+    </p>
+  }
   <IslandPage island={book.page}/>
 }
 
@@ -36,7 +44,7 @@ view IslandPage(island: Island) {
         <p>
           "Sail north or south until you lie under "
           <StarLink id={star.id}/>
-          " as it peaks. Then run east or west."
+          " as it peaks. Then run east or west, and keep under its path."
         </p>
       </section>
     }
