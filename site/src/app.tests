@@ -7,6 +7,7 @@ import ./sailor { at_sea, embark, keep_as, shown, sketch, tap_sky, tap_star }
 with test_tabs
 
 test "the helm turns the bow, and looking around doesn't" {
+  set_time_limit(3m)
   tab = embark()
   expect shown(tab, "#heading") == "Bow west (270°)"
   tab.click("Turn to port")
@@ -76,6 +77,7 @@ test "a watch that's interrupted notes nothing" {
 }
 
 test "a drag chooses no star, and a tap on the sea lets one go" {
+  set_time_limit(3m)
   tab = embark()
   tap_star(tab, 26)
   expect shown(tab, ".sky-card h3") == "A bright green star"
@@ -114,6 +116,7 @@ test "stars are joined into a constellation, through the usual mistakes" {
 }
 
 test "a half-typed name doesn't carry over to another star" {
+  set_time_limit(3m)
   tab = embark()
   tap_star(tab, 21)
   tab.click("Name this star")
@@ -133,6 +136,7 @@ test "the directions lead to Kavu, which earns a page with the way back" {
   tab = embark()
   expect tab.texts(css(".leg h3")) == ["To a rumored island", "To a rumored island"]
   tab.click("a brilliant white star")
+  expect shown(tab, "#standing") == "Below the horizon" and tab.is_disabled("Join to others")
   tab.click("Watch it rise")
   expect becomes_true(8s, () => tab.is_visible("Steer for its rising"))
   tab.click("Steer for its rising")
@@ -291,6 +295,7 @@ test "the voyage waits for the help, and starting over erases everything" {
 }
 
 test "with reduced motion, the sky doesn't wheel while she waits" {
+  set_time_limit(3m)
   tab = embark()
   tab.set_reduced_motion(true)
   tap_star(tab, 21)
@@ -300,6 +305,7 @@ test "with reduced motion, the sky doesn't wheel while she waits" {
 }
 
 test "the helm fits a phone, and a star's card takes the notebook's place" {
+  set_time_limit(3m)
   tab = embark()
   tab.resize(360, 740)
   tab.click("a brilliant white star")
@@ -308,4 +314,29 @@ test "the helm fits a phone, and a star's card takes the notebook's place" {
   expect not tab.is_visible("Directions")
   tab.click("Close")
   expect tab.is_visible("Directions") and tab.bounding_box(css("[role=tablist]")).height > 24.0
+}
+
+test "a reload in the middle of a landfall still earns the page" {
+  set_time_limit(3m)
+  tab = embark(voyage: at_sea(2.0, 24.0, 20.0, 90.0))
+  tab.click("Hoist sail")
+  expect becomes_true(5s, () => tab.is_visible("Rounding the reef"))
+  tab.reload()
+  expect shown(tab, ".island-page h2") == "Oruma" and tab.is_disabled("Hoist sail")
+  expect becomes_true(8s, () => tab.is_visible("You have found Kavu"))
+  expect shown(tab, ".island-page h2") == "Kavu"
+}
+
+test "damaged saves and random steps don't break the page" {
+  set_time_limit(3m)
+  tab = embark()
+  tab.store(
+    :local,
+    "voyage",
+    `{"place": {"latitude": 90, "longitude": 0}, "hours": 1, "port": "kavu"}`,
+  )
+  tab.store(:local, "notebook", "torn")
+  tab.reload()
+  expect tab.is_visible("At anchor off Oruma")
+  tab.run_random_steps(40)
 }

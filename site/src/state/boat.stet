@@ -32,24 +32,21 @@ fn at_rest(take earlier: Voyage) -> Voyage {
 
 fn resume() { @voyage = at_rest(@saved.value) }
 
-// Saving every frame would be wasteful, so this saves after an order, and once for each hour.
-fn change(how: fn(edit Voyage)) {
+fn change(order: fn(edit Voyage)) {
   var next = copy @voyage
-  how(edit next)
-  is_worth_saving = landmarks(next) != landmarks(@voyage)
+  order(edit next)
   @voyage = next
-  if is_worth_saving { @saved.set(next) }
-}
-
-fn landmarks(of: Voyage) -> (F64, F64, Activity, Bool) {
-  (of.hours.floor(), of.heading, of.activity, of.is_at_anchor())
+  @saved.set(next)
 }
 
 pub fn advance(seconds: F64) -> Event? {
   was_open_sea = @sighting is none
+  (hour, activity) = (@voyage.hours.floor(), @voyage.activity)
   pace = if @is_hurrying and @is_sailing { hurried_pace } else { 1.0 }
-  var happened: Event? = none
-  change(it => happened = it.advance(pace * seconds))
+  happened = @voyage.advance(pace * seconds)
+
+  // Saving every frame would be wasteful, so a reload may lose up to an hour of the voyage.
+  if @voyage.hours.floor() != hour or @voyage.activity != activity { @saved.set(@voyage) }
 
   // Nobody should hurry past the first sign of land.
   if not @is_sailing or (was_open_sea and @sighting is not none) { @is_hurrying = false }
@@ -70,7 +67,7 @@ pub fn steer(heading: F64) { change(it => it.steer(heading)) }
 pub fn rest() { change(it => it.rest()) }
 
 pub fn toggle_sail() {
-  if @is_sailing { change(it => it.rest()) } else { change(it => it.hoist_sail()) }
+  if @is_sailing { rest() } else { change(it => it.hoist_sail()) }
 }
 
 pub fn toggle_hurry() { @is_hurrying = @is_sailing and not @is_hurrying }
@@ -80,10 +77,7 @@ pub fn turn_back() { change(it => it.turn_back()) }
 pub fn watch(star: StarId, passage: Passage) { change(it => it.watch(star, passage)) }
 
 pub fn stop_watching() {
-  if @voyage.activity is :watching(_) { change(it => it.rest()) }
+  if @voyage.activity is :watching(_) { rest() }
 }
 
-pub fn start_over() {
-  @voyage = Voyage()
-  @saved.set(@voyage)
-}
+pub fn start_over() { change(it => it = Voyage()) }

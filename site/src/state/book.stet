@@ -21,7 +21,10 @@ pub live compass_stars = @notebook.compass_stars()
 // Where it's lying open.
 pub var is_open = true
 pub var part = Part.directions
-pub var page = boat.voyage.port
+var wanted_page = boat.voyage.port
+
+// A boat that's still mooring hasn't earned its page, and another tab may have started over.
+pub live page = if @notebook.found.has(@wanted_page) { @wanted_page } else { islands.home }
 
 pub fn set_open(opened: Bool) { @is_open = opened }
 
@@ -30,7 +33,7 @@ pub fn open_part(opened: Part) { @part = opened }
 pub fn open_page(island: Island) {
   @is_open = true
   @part = :directions
-  @page = island
+  @wanted_page = island
 }
 
 pub fn add_island(island: Island) -> Bool { @saved.change(it => it.add_island(island)) }

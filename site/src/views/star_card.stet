@@ -40,16 +40,14 @@ pub view StarCard(id: StarId) {
 }
 
 view Choices(id: StarId, on.naming) {
+  live is_free = book.notebook.constellations.holding(id) is none
+  live can_join = @is_free and pencil.draft is none and boat.sky.shows(stars.star(id))
   live rises_here = sky.rising_bearing(stars.star(id), boat.voyage.place.latitude) is not none
 
   <fieldset class="choices" disabled={boat.is_mooring}>
     <Watch id={id} passage={:rising} label="Watch it rise"/>
     <Watch id={id} passage={:highest} label="Watch it peak"/>
-    <button
-      class="small"
-      disabled={book.notebook.constellations.holding(id) is not none or pencil.draft is not none}
-      on.click={orders.begin_joining(id)}
-    >
+    <button class="small" disabled={not @can_join} on.click={orders.begin_joining(id)}>
       "Join to others"
     </button>
     <button class="small" on.click={on.naming()}>"Name this star"</button>
