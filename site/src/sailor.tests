@@ -2,7 +2,8 @@
 import json
 import test_tabs { BrowserTab, css, open_blank_tab, wait }
 import ./rules/camera { Camera, Gaze, Point }
-import ./rules/notebook { Notebook }
+import ./rules/constellations { Constellation, Line }
+import ./rules/notebook { Note, Notebook }
 import ./rules/stars { StarId }
 import ./rules/voyage { Voyage }
 
@@ -61,4 +62,21 @@ pub fn sketch(tab: BrowserTab, ids: [StarId]) {
 pub fn keep_as(tab: BrowserTab, name: Str) {
   tab.type(css(".name-form input"), name)
   tab.click("Keep")
+}
+
+// Star 4 is the guide from Oruma to Kavu, and star 24 passes over Kavu.
+pub fn well_used_notebook() -> Notebook {
+  var known = Notebook {}
+  known.constellations.add(Constellation {
+    name: "the Heron",
+    lines: [Line { from: 4, to: 24 }, Line { from: 24, to: 300 }],
+  })
+
+  known.constellations.add(Constellation { name: "the Net", lines: [Line { from: 21, to: 26 }] })
+  known.name_star(24, "Ember")
+  for (star, degrees) in [(4, 126.5), (21, 59.6), (24, 88.1)] {
+    known.add_note(Note { star, passage: :rising, degrees, whereabouts: :at(:oruma) })
+  }
+
+  known
 }

@@ -1,0 +1,43 @@
+import test_tabs { becomes_true, css, wait }
+import ../sailor { at_sea, embark, keep_as, shown, sketch, tap_sky, tap_star, well_used_notebook }
+
+with test_tabs
+
+test "renaming a constellation changes its name everywhere, and keeps its stars" {
+  set_time_limit(3m)
+  tab = embark(book: well_used_notebook())
+  tab.click("the first star of the Heron")
+  tab.click("Constellations")
+  tab.click("Rename the Heron")
+  keep_as(tab, "the Net")
+  expect tab.is_visible("Another constellation has that name.")
+  keep_as(tab, "the Eel")
+  expect shown(tab, ".constellation h3") == "the Eel | the Net"
+  expect shown(tab, ".constellation p") == "3 stars | 2 stars"
+  expect tab.count(css(".portrait circle")) == 5 and tab.count(css(".portrait line")) == 3
+  expect shown(tab, ".sky-card h3") == "The first star of the Eel"
+  expect shown(tab, ".rising") == "Astern rises Ember of the Eel"
+  tab.click("Star notes")
+  expect shown(tab, ".rising-notes button")
+    == "the first star of the Net | Ember of the Eel | the first star of the Eel"
+  expect tab.texts(css(".rising-notes span"))[1] == "Rose east (88°) at Oruma."
+  tab.click("Directions")
+  directions =
+    "a bright gold star | a bright white star | the first star of the Eel | Ember of the Eel"
+  expect shown(tab, ".leg button") == directions
+  tab.reload()
+  expect shown(tab, ".leg button") == directions
+}
+
+test "forgetting a constellation asks first, and leaves its stars their own names" {
+  set_time_limit(3m)
+  tab = embark(book: well_used_notebook())
+  tab.click("Constellations")
+  tab.click("Forget the Net")
+  tab.click("Cancel")
+  tab.click("Forget the Heron")
+  tab.click("Forget it")
+  expect shown(tab, ".constellation h3") == "the Net"
+  tab.click("Directions")
+  expect shown(tab, ".leg button").ends_with("a brilliant white star | Ember")
+}

@@ -1,0 +1,29 @@
+import test_tabs { becomes_true, css, wait }
+import ../sailor { at_sea, embark, keep_as, shown, sketch, tap_sky, tap_star }
+
+with test_tabs
+
+test "stars are joined into a constellation, through the usual mistakes" {
+  set_time_limit(3m)
+  tab = embark()
+  sketch(tab, [21])
+  keep_as(tab, "the Heron")
+  expect tab.is_visible("Join at least two stars first.")
+  for id in [26, 79, 56] { tap_star(tab, id) }
+  tab.click("Undo")
+  tap_sky(tab, 100.0, 650.0)
+  expect shown(tab, "#lines") == "2 lines"
+  keep_as(tab, "  ")
+  expect tab.is_visible("A name needs 1 to 32 characters.")
+  keep_as(tab, "the Heron")
+
+  sketch(tab, [56, 21, 83])
+  expect tab.is_visible("That star is already in the Heron.")
+  keep_as(tab, "the Heron")
+  expect tab.is_visible("Another constellation has that name.") and shown(tab, "#lines") == "1 line"
+  tab.click("Cancel")
+  tap_star(tab, 56)
+  expect shown(tab, ".sky-card h3") == "A bright amber star"
+  tap_star(tab, 79)
+  expect shown(tab, ".sky-card h3") == "The third star of the Heron"
+}
