@@ -20,8 +20,8 @@ fn true_voyage(tab: BrowserTab) -> Voyage {
   json.try_decode<Voyage>(tab.stored(:local, "voyage") else "") else panic("no voyage was saved")
 }
 
-// The canvas is 900 by 800, so its scale is 935, and 1 degree up in the middle is at (450, 528).
-fn y_of(altitude: F64) -> F64 { 528.0 - 935.0 * ((altitude - 1.0) / 2.0).to_radians().tan() }
+// The canvas is 900 by 800, so its scale is 935, and 1 degree up in the middle is at (450, 525.9).
+fn y_of(altitude: F64) -> F64 { 525.9 - 935.0 * ((altitude - 1.0) / 2.0).to_radians().tan() }
 
 // Star 0 is over latitude 55.38, and is due north when 15 * hours + longitude is 313.1.
 test "a star is painted higher for each degree that the boat is farther north" {
@@ -76,4 +76,21 @@ test "a cloud is painted on the bearing of land that's beyond the horizon" {
   // Oruma is 10 degrees due north, which is 30 degrees to port and 250 pixels left of the middle.
   tab = embark(voyage: at_sea(12.0, 0.0, 12.0, 30.0))
   expect brightness(tab, 203.0, y_of(2.5)) > brightness(tab, 330.0, y_of(2.5)) + 50
+}
+
+test "terns are painted on their way to the land, and only within their range of it" {
+  set_time_limit(3m)
+
+  // Oruma is due west. While the scenery holds still, one tern is 21.5 degrees to the right of it.
+  longitude = each(7.0, 14.0)
+  tab = embark(voyage: at_sea(22.0, longitude, 12.0, 291.5))
+  tab.set_reduced_motion(true)
+  wait(1s)
+  expect [-1.0, 0.0].any(dy => brightness(tab, 450.0, y_of(6.18) + dy) > 450) == (longitude == 7.0)
+}
+
+test "home is painted dark against the sunset" {
+  set_time_limit(3m)
+  tab = embark()
+  expect brightness(tab, 400.0, y_of(5.0)) < 100 and brightness(tab, 220.0, y_of(5.0)) > 200
 }
