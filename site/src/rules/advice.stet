@@ -15,11 +15,16 @@ pub table Advice | sentence: Str {
   keep_lookout   | "Hold your course, and watch for a cloud that stands still."
   close_in       | "A sign of land! Look at it, and then steer where you look."
   join           | "Join a guide star to others, and your directions will call it by your name for them."
+  astray         | "No passage is this long. Watch an island's star peak to see if you're north or south of it."
   go_home        | "Every island is found. Carry your star names home to Oruma."
 }
 
+// Every leg takes fewer hours than this.
+const overdue_hours = 22.0
+
 pub fn next(voyage: Voyage, book: Notebook, chosen: StarId?) -> Advice? {
   if voyage.activity == :mooring { return none }
+  if voyage.hours_sailed > overdue_hours and signs.sighting(voyage.place) is none { return :astray }
   if book.has_every_island() and voyage.port != islands.home { return :go_home }
   if book.found.size > 1 {
     return if voyage.is_at_anchor() and book.constellations.all.is_empty() { :join } else { none }

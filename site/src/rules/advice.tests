@@ -19,3 +19,11 @@ test "advice leads from the first star to the open sea, and then stops" {
   expect next(Voyage(port: :kavu), book, none) == Advice.join
   expect next(Voyage(port: :wend), Notebook { found: islands.Island.all }, none) == Advice.go_home
 }
+
+test "a sailor who has missed the land isn't told to hold her course" {
+  var voyage = Voyage()
+  voyage.steer(180.0)
+  voyage.hoist_sail()
+  _ = voyage.advance(80.0)
+  expect next(voyage, Notebook {}, none) == Advice.astray
+}
