@@ -81,6 +81,22 @@ pub fn Voyage.turn_back(edit self) {
 
 // Lets some seconds of the player's time pass.
 pub fn Voyage.advance(edit self, seconds: F64) -> Event? {
+  // A note is of what she was watching for, and the boat has held still for it.
+  claim if result is some(:seen(note)) {
+    old @activity is :watching(watch)
+      and note.star == watch.star
+      and note.passage == watch.passage
+      and identical(@place, old @place)
+  }
+
+  // A note names the waters that it was made in.
+  claim if result is some(:seen(note)) {
+    match note.whereabouts {
+      :at(island) => island == @port and @place == island.anchorage()
+      :out_of(island) => island == @port and @place != island.anchorage()
+    }
+  }
+
   match @activity {
     :resting => @hours += seconds / 90.0
     :sailing => @sail(seconds * 0.3)

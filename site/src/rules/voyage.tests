@@ -90,3 +90,25 @@ test "turning back takes the time that the distance needs" {
   voyage.turn_back()
   expect voyage.is_at_anchor() and voyage.hours.is_near(10.0, 1e-6)
 }
+
+fn noted(take voyage: Voyage, star: StarId, passage: Passage) -> Note {
+  voyage.watch(star, passage)
+  some(:seen(note)) = voyage.play() else panic("nothing was seen")
+  note
+}
+
+// Star 21 passes over latitude 27.95.
+test "a note names the island that it was made at, and has that island's sky" {
+  for island in Island.all {
+    note = noted(Voyage(port: island), 21, :highest)
+    expect note.whereabouts == :at(island) and note.degrees.is_near(27.95 - island.latitude, 1e-6)
+  }
+}
+
+// acos(sin 27.95 / cos 50) is 43.18.
+test "a note that's made at sea names the last port, but has the boat's own sky" {
+  voyage = Voyage { ..Voyage(port: :kavu), place: Place { latitude: -50.0, longitude: 40.0 } }
+  (rising, highest) = (noted(voyage, 21, :rising), noted(voyage, 21, :highest))
+  expect rising.whereabouts == :out_of(:kavu) and rising.degrees.is_near(43.18, 0.01)
+  expect highest.whereabouts == :out_of(:kavu) and highest.degrees.is_near(77.95, 1e-6)
+}
