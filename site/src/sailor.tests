@@ -3,7 +3,9 @@ import json
 import test_tabs { BrowserTab, css, open_blank_tab, wait }
 import ./rules/camera { Camera, Gaze, Point }
 import ./rules/constellations { Constellation, Line }
+import ./rules/islands { Island }
 import ./rules/notebook { Note, Notebook }
+import ./rules/sky
 import ./rules/stars { StarId }
 import ./rules/voyage { Voyage }
 
@@ -19,16 +21,29 @@ pub fn embark(book: Notebook? = none, voyage: Voyage? = none) -> BrowserTab {
   tab
 }
 
-pub fn at_sea(latitude: F64, longitude: F64, hours: F64, heading: F64) -> Voyage {
+pub fn at_sea(
+  latitude: F64,
+  longitude: F64,
+  hours: F64,
+  heading: F64,
+  port: Island = :oruma,
+) -> Voyage {
   saved = json.fill(
-    `{"place": {"latitude": ?, "longitude": ?}, "hours": ?, "heading": ?, "port": "oruma"}`,
+    `{"place": {"latitude": ?, "longitude": ?}, "hours": ?, "heading": ?, "port": ?}`,
     latitude,
     longitude,
     hours,
     heading,
+    port.name,
   )
 
   json.try_decode<Voyage>(saved) else panic("this is how a voyage is saved")
+}
+
+// The page takes this for another tab's sailing, and paints a frame of it.
+pub fn move_boat(tab: BrowserTab, voyage: Voyage) {
+  tab.store(:local, "voyage", json.encode(voyage))
+  wait(500ms)
 }
 
 pub fn shown(tab: BrowserTab, selector: Str) -> Text { tab.texts(css(selector)).join(" | ") }
@@ -79,4 +94,14 @@ pub fn well_used_notebook() -> Notebook {
   }
 
   known
+}
+
+// Each of these stars was seen to rise at Oruma. Its bearing there is no use anywhere else.
+pub fn with_risings(ids: [StarId]) -> Notebook {
+  Notebook {
+    notes: ids.map(star => {
+      degrees = sky.rising_bearing(stars.star(star), 22.0) else panic("it rises at Oruma")
+      Note { star, passage: :rising, degrees, whereabouts: :at(:oruma) }
+    }),
+  }
 }

@@ -1,5 +1,7 @@
 import test_tabs { becomes_true, css, wait }
-import ../sailor { at_sea, embark, keep_as, shown, sketch, tap_sky, tap_star }
+import ../sailor {
+  at_sea, embark, keep_as, move_boat, shown, sketch, tap_sky, tap_star, with_risings,
+}
 
 with test_tabs
 
@@ -36,4 +38,24 @@ test "the signs of land fade astern, and a lost sailor can turn back" {
   tab.click("Lost? Turn back to Oruma")
   tab.click("Turn back")
   expect tab.is_visible("At anchor off Oruma") and tab.is_disabled("Hurry")
+}
+
+// The white star 21 and the fainter amber star 79 rise at 60 and 58 from Oruma, at 62 and 61 from
+// Kavu, and at 43.2 and 40.4 from latitude 50.
+test "the helm names the brightest noted star that rises ahead or astern in the boat's own waters" {
+  set_time_limit(3m)
+  tab = embark(book: with_risings([79, 21]))
+  for (latitude, heading, expected) in [
+    (22.0, 59.0, "Ahead rises a bright white star"),
+    (50.0, 59.0, ""),
+    (50.0, 46.5, ""),
+    (50.0, 46.0, "Ahead rises a bright white star"),
+    (50.0, 41.0, "Ahead rises a bright white star"),
+    (50.0, 39.0, "Ahead rises a bright amber star"),
+    (50.0, 223.0, "Astern rises a bright white star"),
+    (50.0, 239.0, ""),
+  ] {
+    move_boat(tab, at_sea(latitude, 90.0, 12.0, heading, port: :kavu))
+    expect shown(tab, ".rising") == expected
+  }
 }

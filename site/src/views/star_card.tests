@@ -1,5 +1,7 @@
-import test_tabs { becomes_true, css, wait }
-import ../sailor { at_sea, embark, keep_as, shown, sketch, tap_sky, tap_star }
+import test_tabs { BrowserTab, becomes_true, css, wait }
+import ../rules/stars { StarId }
+import ../rules/voyage { Voyage }
+import ../sailor { at_sea, embark, keep_as, shown, sketch, tap_sky, tap_star, with_risings }
 
 with test_tabs
 
@@ -76,4 +78,68 @@ test "with reduced motion, the sky doesn't wheel while she waits" {
   tab.click("Watch it rise")
   wait(500ms)
   expect tab.is_visible("Rose east-northeast (60°) at Oruma.")
+}
+
+// Opens the card of a star whose rising was noted at Oruma.
+fn card_of(star: StarId, voyage: Voyage) -> BrowserTab {
+  tab = embark(book: with_risings([star]), voyage: voyage)
+  tab.set_reduced_motion(true)
+  tab.click("Star notes")
+  tab.click(css(".rising-notes button"))
+  tab
+}
+
+// acos(sin 27.95 / cos 50) is 43.2, and acos(sin 27.95 / cos 40) is 52.3. At Kavu it would be 62.0.
+test "steering by a star uses its rising in the boat's own waters" {
+  set_time_limit(3m)
+  (latitude, ahead, astern) = each(
+    (50.0, "Bow northeast (43°)", "Bow southwest (223°)"),
+    (-40.0, "Bow northeast (52°)", "Bow southwest (232°)"),
+  )
+
+  tab = card_of(21, at_sea(latitude, 40.0, 12.0, 0.0, port: :kavu))
+  tab.click("Steer for its rising")
+  expect shown(tab, "#heading") == ahead
+  tab.click("a bright white star")
+  tab.click("Put it astern")
+  expect shown(tab, "#heading") == astern
+}
+
+// Vatiri is at latitude -32, and acos(sin 27.95 / cos 32) is 56.4.
+test "a star that's watched away from home is noted there, beside the note from home" {
+  set_time_limit(3m)
+  (voyage, rose, passed, standing) = each(
+    (
+      Voyage(port: :vatiri),
+      "Rose east-northeast (56°) at Vatiri.",
+      "Passed 60° north of overhead at Vatiri.",
+      "30° high in the north",
+    ),
+    (
+      at_sea(50.0, 40.0, 12.0, 0.0, port: :kavu),
+      "Rose northeast (43°) at sea out of Kavu.",
+      "Passed 22° south of overhead at sea out of Kavu.",
+      "68° high in the south",
+    ),
+  )
+
+  tab = card_of(21, voyage)
+  for order in ["Watch it rise", "Watch it peak"] {
+    tab.click(order)
+    wait(500ms)
+  }
+
+  expect shown(tab, ".sky-card li") == "{rose} | {passed}" and shown(tab, "#standing") == standing
+  expect shown(tab, ".rising-notes span") == "{rose} | Rose east-northeast (60°) at Oruma."
+  expect shown(tab, ".highest-notes span") == passed
+}
+
+// Star 0 passes over latitude 55.38, so it crosses the horizon only within 34.62 of the equator.
+test "a noted star can't be steered by in waters where it doesn't rise" {
+  set_time_limit(3m)
+  (latitude, reason) = each((40.0, "never sets"), (-40.0, "never rises"))
+  tab = card_of(0, at_sea(latitude, 70.0, 12.0, 0.0))
+  expect tab.is_visible("In these waters it {reason}.") and tab.is_disabled("Watch it rise")
+  expect not tab.is_visible("Steer for its rising") and not tab.is_visible("Put it astern")
+  expect tab.is_disabled("Watch it peak") == (latitude < 0.0)
 }
