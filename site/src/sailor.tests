@@ -42,6 +42,8 @@ pub fn at_sea(
 
 // The page takes this for another tab's sailing, and paints a frame of it.
 pub fn move_boat(tab: BrowserTab, voyage: Voyage) {
+  // The same text twice would be no news, though the page's own clock has moved on since.
+  tab.store(:local, "voyage", none)
   tab.store(:local, "voyage", json.encode(voyage))
   wait(500ms)
 }

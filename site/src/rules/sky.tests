@@ -1,3 +1,4 @@
+import ../navigator { Fix }
 import ./stars { StarId }
 
 // Spreads three small numbers over the whole ocean and about three years.
@@ -67,4 +68,10 @@ test "noon hides a faint star, but not a bright one" {
   expect noon.daylight() == 1.0
   expect noon.shows(Star { ..overhead, magnitude: 200 })
   expect not noon.shows(Star { ..overhead, magnitude: 300 })
+}
+
+test "the sun stands where a navigator's formulas put it" (setting: Setting) {
+  (latitude, longitude) = (setting.place().latitude, setting.place().longitude)
+  sun = Fix { latitude, longitude, hours: setting.hours(), heading: 0.0 }.sun()
+  expect (setting.sky().sun() - toward(sun.bearing, sun.altitude)).length() < 1e-9
 }

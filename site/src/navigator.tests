@@ -1,0 +1,49 @@
+// Where things belong in the sky and on the canvas, by a navigator's spherical trigonometry. The
+// page works with vectors instead. This imports none of its code, so one slip can't move both.
+
+pub data Sight { bearing: F64, altitude: F64 }
+pub data Pixel { x: F64, y: F64 }
+
+// A boat's place and time. The sailor faces the bow, and her gaze is 1 degree above level.
+pub data Fix { latitude: F64, longitude: F64, hours: F64, heading: F64 }
+
+fn sin(degrees: F64) -> F64 { degrees.to_radians().sin() }
+fn cos(degrees: F64) -> F64 { degrees.to_radians().cos() }
+fn angle(y: F64, x: F64) -> F64 { y.atan2(x).to_degrees() }
+
+// The arc from one point of a sphere to another, and the bearing that it starts on.
+fn great_circle(from_latitude: F64, to_latitude: F64, eastward: F64) -> (F64, F64) {
+  across = cos(to_latitude) * cos(eastward)
+  east = cos(to_latitude) * sin(eastward)
+  north = cos(from_latitude) * sin(to_latitude) - sin(from_latitude) * across
+  along = sin(from_latitude) * sin(to_latitude) + cos(from_latitude) * across
+  (angle(east.hypot(north), along), angle(east, north))
+}
+
+pub fn Fix.sight(self, declination: F64, ascension: F64) -> Sight {
+  (arc, bearing) = great_circle(@latitude, declination, ascension - 15.0 * @hours - @longitude)
+  Sight { bearing, altitude: 90.0 - arc }
+}
+
+// A year has 80 days, and the sun goes 14 degrees north and south in it.
+pub fn Fix.sun(self) -> Sight {
+  season = 360.0 * @hours / 24.0 / 80.0
+  @sight(14.0 * sin(season), 10.0 + season)
+}
+
+// A point over the equator that's `eastward` of the boat, and `radii` from the planet's center.
+pub fn Fix.over_equator(self, eastward: F64, radii: F64) -> Sight {
+  (arc, bearing) = great_circle(@latitude, 0.0, eastward)
+  Sight { bearing, altitude: angle(radii * cos(arc) - 1.0, radii * sin(arc)) }
+}
+
+// The canvas is 900 by 800, so its scale is 935, and the gaze meets it at (450, 525.9).
+pub fn Fix.pixel(self, sight: Sight) -> Pixel {
+  (arc, slant) = great_circle(1.0, sight.altitude, sight.bearing - @heading)
+  distance = 935.0 * sin(arc / 2.0) / cos(arc / 2.0)
+  Pixel { x: 450.0 + distance * sin(slant), y: 525.9 - distance * cos(slant) }
+}
+
+pub fn Pixel.is_in_the_sky(self) -> Bool { 20.0 < @x < 880.0 and 20.0 < @y < 510.0 }
+
+pub fn Pixel.moved(self, right: F64, down: F64) -> Pixel { Pixel { x: @x + right, y: @y + down } }
