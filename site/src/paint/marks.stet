@@ -1,7 +1,7 @@
 // Paints what the sailor knows on top of what she sees.
 import browser
 import ../rules/camera { Point }
-import ../rules/constellations { Line }
+import ../rules/constellations { Constellation, Line }
 import ../rules/globe { Latitude }
 import ../rules/notebook { Notebook }
 import ../rules/sketch { Figure }
@@ -67,26 +67,33 @@ pub fn paint_compass(brush: Brush, book: Notebook, latitude: Latitude) {
 }
 
 pub fn paint_names(brush: Brush, book: Notebook) {
-  for constellation in book.constellations.all {
-    for line in constellation.lines { join(brush, line, "rgb(160 205 255 / 0.6)") }
-    points = constellation.members().filter_map(id => risen_at(brush, id))
-    top = points.map(point => point.y).min() else continue
-    middle = points.sum(point => point.x) / F64(points.size)
-    label(
-      brush,
-      constellation.name,
-      Point { x: middle, y: top },
-      -20.0,
-      "rgb(185 218 255 / 0.9)",
-      size: 18,
-    )
-  }
+  // Each of the notebook's constellations is painted as it now stands, and no other is.
+  claim every each in book.constellations.all { paint_constellation(_, each) called }
+  claim before paint_constellation(_, painted) { book.constellations.all.has(painted) }
 
+  for constellation in book.constellations.all { paint_constellation(brush, constellation) }
   for id, name in book.given_names {
     if risen_at(brush, id) is some(at) {
       label(brush, name, at, 28.0, heavens.color_of(stars.star(id).tint).css())
     }
   }
+}
+
+fn paint_constellation(brush: Brush, constellation: Constellation) {
+  claim before label(_, text, _, _, _, _) { text == constellation.name }
+
+  for line in constellation.lines { join(brush, line, "rgb(160 205 255 / 0.6)") }
+  points = constellation.members().filter_map(id => risen_at(brush, id))
+  top = points.map(point => point.y).min() else return
+  middle = points.sum(point => point.x) / F64(points.size)
+  label(
+    brush,
+    constellation.name,
+    Point { x: middle, y: top },
+    -20.0,
+    "rgb(185 218 255 / 0.9)",
+    size: 18,
+  )
 }
 
 fn risen_at(brush: Brush, id: StarId) -> Point? {

@@ -1,0 +1,125 @@
+import json
+import test_tabs { BrowserTab, css, wait }
+import ../navigator { Fix, Pixel, Sight }
+import ../rules/constellations { Constellation, Name }
+import ../sailor { embark, keep_as, tap_sky, with_risings }
+import ./easel { background, hold_still, light, star_pixel, still_view, voyage_at }
+
+with test_tabs
+
+// Star 4 passes over latitude -33.51, so it rises at acos(sin -33.51 / cos latitude).
+test "the mark for a noted rising slides along the horizon with the boat's latitude" {
+  set_time_limit(3m)
+  risings = [(0.0, 123.51), (22.0, 126.54), (-40.0, 136.11), (50.0, 149.19)]
+  first = Fix { latitude: 60.0, longitude: 145.0, hours: 27.0, heading: 131.0 }
+  tab = still_view(first, book: with_risings([4]))
+
+  // At latitude 60 it never rises, and has no mark.
+  for latitude in [60.0, 0.0, 22.0, -40.0, 50.0] {
+    hold_still(tab, Fix { ..first, latitude })
+    for (seen_from, bearing) in risings {
+      mark = first.pixel(Sight { bearing, altitude: -1.1 })
+      expect (light(tab, mark) > 650) == (seen_from == latitude)
+    }
+  }
+}
+
+// A dark sky, with stars 21 and 26 in the middle of it, and stars 62 and 84 on the left.
+const westward = Fix { latitude: 5.0, longitude: 304.0, hours: 12.0, heading: 285.0 }
+
+fn two_figures(left: Name, middle: Name) -> Notebook {
+  var book = Notebook {}
+  book.constellations.add(Constellation { name: left, lines: [Line { from: 62, to: 84 }] })
+  book.constellations.add(Constellation { name: middle, lines: [Line { from: 21, to: 26 }] })
+  book
+}
+
+// A row of pixels through the letters that stand on this point, which is read like a bar code.
+fn scan(tab: BrowserTab, at: Pixel) -> List<Int> {
+  List.filled_by(60, i => light(tab, at.moved(F64(i) - 30.0, -4.0)))
+}
+
+// Scans the label that's above two stars.
+fn scan_above(tab: BrowserTab, first: StarId, second: StarId) -> List<Int> {
+  (a, b) = (star_pixel(westward, first), star_pixel(westward, second))
+  scan(tab, Pixel { x: (a.x + b.x) / 2.0, y: min(a.y, b.y) - 20.0 })
+}
+
+// How many pixels have ink in only one of two scans.
+fn differences(a: [Int], b: [Int]) -> Int {
+  List.filled_by(a.size, i => (a[i] - b[i]).abs()).count(gap => gap > 100)
+}
+
+// Fonts vary, so the letters are compared with those of a notebook that always had the new name.
+test "a rename changes the letters over that constellation, and no others" {
+  set_time_limit(3m)
+  tab = still_view(westward, book: two_figures("Net", "Heron"))
+  (net, heron) = (scan_above(tab, 62, 84), scan_above(tab, 21, 26))
+  tab.click("Back to the boat")
+  tab.click("Constellations")
+  tab.click("Rename Heron")
+  keep_as(tab, "Whale")
+  hold_still(tab, westward)
+  whale = scan_above(tab, 21, 26)
+  expect differences(whale, heron) >= 10 and differences(scan_above(tab, 62, 84), net) == 0
+
+  tab.store(:local, "notebook", json.encode(two_figures("Oar", "Whale")))
+  tab.reload()
+  wait(1500ms)
+  hold_still(tab, westward)
+  expect differences(scan_above(tab, 21, 26), whale) == 0
+  expect differences(scan_above(tab, 62, 84), net) >= 5
+}
+
+test "a star's own name is painted under it, as soon as another tab gives it" {
+  set_time_limit(3m)
+  tab = still_view(westward)
+  var scans = List<List<Int>>()
+  for name in ["Lime", "Ember", "Lime"] {
+    var book = Notebook {}
+    book.name_star(26, Name.of(name))
+    tab.store(:local, "notebook", json.encode(book))
+    wait(500ms)
+    scans.push(scan(tab, star_pixel(westward, 26).moved(0.0, 28.0)))
+  }
+
+  expect differences(scans[0], scans[1]) >= 10 and differences(scans[0], scans[2]) == 0
+}
+
+// Whether a thin gold stroke passes within a pixel above or below this one.
+fn has_gold(tab: BrowserTab, at: Pixel) -> Bool {
+  [-1.0, 0.0, 1.0].any(down => {
+    color = tab.color_at(css("canvas"), at.x, at.y + down)
+    color.r > 110 and color.r > color.b
+  })
+}
+
+// Star 26 is at declination 15.09 and ascension 54.97.
+test "the chosen star's ring and path move with the sky" {
+  set_time_limit(3m)
+  tab = embark(voyage: voyage_at(westward))
+  tap_sky(tab, star_pixel(westward, 26).x, star_pixel(westward, 26).y)
+  fixes = [westward, Fix { ..westward, latitude: 45.0, hours: 11.5 }]
+  for fix in fixes {
+    hold_still(tab, fix)
+    for other in fixes {
+      expect has_gold(tab, star_pixel(other, 26).moved(0.0, 13.0)) == (other == fix)
+      expect has_gold(tab, other.pixel(other.sight(15.09, 74.97))) == (other == fix)
+    }
+  }
+}
+
+test "a sketch is painted between the stars that were tapped" {
+  set_time_limit(3m)
+  tab = embark(voyage: voyage_at(westward))
+  (from, to) = (star_pixel(westward, 26), star_pixel(westward, 21))
+  middle = westward.pixel(westward.sight(21.52, 54.58))
+  tap_sky(tab, from.x, from.y)
+  tab.click("Join to others")
+  hold_still(tab, westward)
+  expect not has_gold(tab, middle)
+  tab.click("Back to the boat")
+  tap_sky(tab, to.x, to.y)
+  hold_still(tab, westward)
+  expect has_gold(tab, middle)
+}
