@@ -25,6 +25,18 @@ pub fn Fix.sight(self, declination: F64, ascension: F64) -> Sight {
   Sight { bearing, altitude: 90.0 - arc }
 }
 
+// Where a star crosses the eastern horizon, given that it does.
+pub fn rising(declination: F64, latitude: F64) -> F64 {
+  half_day = (-sin(declination) * sin(latitude) / cos(declination) / cos(latitude)).acos()
+  great_circle(latitude, declination, half_day.to_degrees()).1
+}
+
+// By mid-latitude sailing, which is good to half a degree on these passages.
+pub fn course(from_latitude: F64, to_latitude: F64, eastward: F64) -> F64 {
+  departure = angle(sin(eastward), cos(eastward)) * cos((from_latitude + to_latitude) / 2.0)
+  angle(departure, to_latitude - from_latitude).floor_mod(360.0)
+}
+
 // A year has 80 days, and the sun goes 14 degrees north and south in it.
 pub fn Fix.sun(self) -> Sight {
   season = 360.0 * @hours / 24.0 / 80.0

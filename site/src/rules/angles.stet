@@ -18,3 +18,10 @@ pub fn gap(a: F64, b: F64) -> F64 { turn(a, b).abs() }
 expect turn(350.0, 10.0) == 20.0 and turn(10.0, 350.0) == -20.0
 expect gap(1.0, 359.0) == 2.0 and gap(90.0, 270.0) == 180.0
 expect bearing(1.0, 0.0) == 90.0 and bearing(-1.0, 0.0) == 270.0
+
+// A guide star is both chosen and judged by `gap`, so a slip here would fool that proof.
+test "a turn is the short way around, from any bearing" (from: i16, hundredths: i16, laps: i8) {
+  (start, swing) = (F64(from) / 10.0, F64(hundredths % 18000) / 100.0)
+  end = start + swing + 360.0 * F64(laps)
+  expect turn(start, end).is_near(swing, 1e-9) and gap(start, end).is_near(swing.abs(), 1e-9)
+}

@@ -39,6 +39,15 @@ pub fn leg(from: Island, to: Island) -> Leg {
     star.magnitude <= 200 and (star.declination - to.latitude).abs() <= 2.0
   }
 
+  // Both are stars of the real sky.
+  claim if result.guide is some(star) {
+    any real in stars.catalog { identical(real, star) }
+  }
+
+  claim if result.overhead is some(star) {
+    any real in stars.catalog { identical(real, star) }
+  }
+
   heading = from.anchorage().heading_to(to.place())
   side: Side = if heading <= 180.0 { :ahead } else { :astern }
   bearing = if side == :ahead { heading } else { heading - 180.0 }
@@ -55,6 +64,10 @@ pub fn leg(from: Island, to: Island) -> Leg {
 
 // The brightest star that can guide a boat along this bearing.
 fn guide_star(candidates: [Star], latitude: Latitude, bearing: F64) -> Star? {
+  claim if result is some(chosen) {
+    any each in candidates { identical(each, chosen) }
+  }
+
   claim if result is some(chosen) { can_guide(chosen, latitude, bearing) }
   claim every other in candidates {
     if can_guide(other, latitude, bearing) {
@@ -76,7 +89,16 @@ pub fn rises_near(star: Star, latitude: Latitude, bearing: F64) -> Bool {
 
 // The brightest of the bright stars that pass straight over this latitude.
 pub fn overhead_star(candidates: [Star], latitude: Latitude) -> Star? {
+  claim if result is some(chosen) {
+    any each in candidates { identical(each, chosen) }
+  }
+
   claim if result is some(chosen) { chosen.is_bright() and sky.passes_overhead(chosen, latitude) }
+  claim every other in candidates {
+    if other.magnitude <= 200 and (other.declination - latitude).abs() <= 2.0 {
+      result is some(chosen) and chosen.magnitude <= other.magnitude
+    }
+  }
 
   candidates
     .filter(star => star.is_bright() and sky.passes_overhead(star, latitude))
@@ -85,6 +107,16 @@ pub fn overhead_star(candidates: [Star], latitude: Latitude) -> Star? {
 
 // An island's page has the way on to the east, and the way back to each island that's been found.
 pub fn page(island: Island, found: [Island]) -> List<Leg> {
+  // Each leg is worked out from this island, so all that `leg` claims is true of it.
+  claim every each in result { identical(each, leg(island, each.to)) }
+
+  // No way is left out, and no island to the west is given away.
+  claim every other: Island {
+    result.any(each => each.to == other)
+      == (island.eastern_neighbors().has(other)
+        or (island.western_neighbors().has(other) and found.has(other)))
+  }
+
   back = island.western_neighbors().filter(neighbor => found.has(neighbor))
   (island.eastern_neighbors() + back).map(neighbor => leg(island, neighbor))
 }
@@ -93,3 +125,13 @@ pub fn page(island: Island, found: [Island]) -> List<Leg> {
 pub fn pages_with_rumors(found: [Island]) -> List<Island> {
   found.filter(island => island.eastern_neighbors().any(neighbor => not found.has(neighbor)))
 }
+
+// The claims above would hold of directions that named no star at all. The prover can't follow
+// trigonometry, so the build works out every leg of every page.
+const has_stars_for_every_leg: Bool = Island.all.all(island => {
+  legs = page(island, Island.all)
+  legs.any(each => each.side == :ahead)
+    and legs.all(each => each.guide is not none and each.overhead is not none)
+})
+
+pub proof fn nobody_is_left_without_a_star() { claim has_stars_for_every_leg }
