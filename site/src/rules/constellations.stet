@@ -18,12 +18,21 @@ pub fn Line.touches(self, star: StarId) -> Bool { @from == star or @to == star }
 pub data Constellation { key name: Name, lines: List<Line> }
 pub Constellation is Json
 
-pub fn Constellation.has(self, star: StarId) -> Bool { @lines.any(line => line.touches(star)) }
+pub fn Constellation.has(self, star: StarId) -> Bool {
+  claim result == any line in @lines { line.from == star or line.to == star }
+
+  @lines.any(line => line.touches(star))
+}
 
 // Each of its stars once, from brightest to faintest.
 pub fn Constellation.members(self) -> List<StarId> {
+  claim every star: StarId { result.has(star) == @has(star) }
+  claim every i in 1..result.size { result[i - 1] < result[i] }
+
   var found = List<StarId>()
   for line in @lines {
+    invariant every j in 0..found.size { every i in 0..j { found[i] != found[j] } }
+
     if not found.has(line.from) { found.push(line.from) }
     if not found.has(line.to) { found.push(line.to) }
   }
@@ -79,6 +88,7 @@ pub fn Constellations.rename(edit self, from: Str, to: Name) {
 pub fn Constellations.forget(edit self, name: Str) {
   claim every each in @all { each.name != name }
   claim every each in old @all { each.name == name or @all.has(each) }
+  claim every each in @all { (old @all).has(each) }
 
   if @all.find_where(each => each.name == name) is some(at) { _ = @all.remove(at) }
 }

@@ -28,6 +28,7 @@ pub Notebook is Json
 pub fn Notebook.add_island(edit self, island: Island) -> Bool {
   claim result == not old @found.has(island)
   claim if result { @found == old @found + [island] } else { @found == old @found }
+  claim identical(self, Notebook { ..old self, found: @found })
 
   if @found.has(island) { return false }
   @found.push(island)
@@ -38,6 +39,16 @@ pub fn Notebook.has_every_island(self) -> Bool { Island.all.all(island => @found
 
 // Watching the same thing from the same waters replaces the earlier note.
 pub fn Notebook.add_note(edit self, note: Note) {
+  claim @latest_note(note.star, note.passage) is some(latest) and identical(latest, note)
+  claim identical(self, Notebook { ..old self, notes: @notes })
+
+  // No note of another star, another passage or other waters is lost.
+  claim every earlier in old @notes {
+    (earlier.star, earlier.passage, earlier.whereabouts)
+        == (note.star, note.passage, note.whereabouts)
+      or any kept in @notes { identical(kept, earlier) }
+  }
+
   @notes.retain(earlier => Note { ..earlier, degrees: note.degrees } != note)
   @notes.push(note)
 }
@@ -57,6 +68,10 @@ pub fn Notebook.has_seen_rise(self, star: StarId) -> Bool {
 
 // The stars whose rising she has noted, and so can steer by, from brightest to faintest.
 pub fn Notebook.compass_stars(self) -> List<StarId> {
+  claim every star: StarId {
+    result.has(star) == any note in @notes { note.star == star and note.passage == :rising }
+  }
+
   var ids = List<StarId>()
   for note in @notes {
     if note.passage == :rising and not ids.has(note.star) { ids.push(note.star) }
@@ -66,6 +81,13 @@ pub fn Notebook.compass_stars(self) -> List<StarId> {
 }
 
 pub fn Notebook.name_star(edit self, star: StarId, name: Name?) {
+  claim @given_names.get(star) == name
+  claim every other: StarId {
+    other == star or @given_names.get(other) == (old @given_names).get(other)
+  }
+
+  claim identical(self, Notebook { ..old self, given_names: @given_names })
+
   if name is some(given) { @given_names[star] = given } else { @given_names.swap_remove(star) }
 }
 
@@ -126,6 +148,19 @@ pub proof fn renaming_reaches_every_star(
   require before.constellations.all.has(renamed) and renamed.has(star)
   claim if after_renaming(before, renamed.name, to) is some(after) {
     after.star_name(star).ends_with(" of {to}")
+  }
+}
+
+// The harm would be a page that now sends her after the wrong star.
+pub proof fn renaming_leaves_other_stars_alone(
+  before: Notebook,
+  renamed: Constellation,
+  to: Name,
+  star: StarId,
+) {
+  require before.constellations.all.has(renamed) and not renamed.has(star)
+  claim if after_renaming(before, renamed.name, to) is some(after) {
+    after.star_name(star) == before.star_name(star)
   }
 }
 
