@@ -42,15 +42,42 @@ pub fn Voyage.new(port: Island = islands.home, hours: F64 = first_hour) -> Voyag
 
 pub fn Voyage.sky(self) -> Sky { Sky(@place, @hours) }
 
+// Neither the heading, the last port nor how she got here makes any difference to the sky.
+pub proof fn only_place_and_time_make_the_sky(a: Voyage, b: Voyage) {
+  require identical(a.place, b.place), identical(a.hours, b.hours)
+  claim identical(a.sky(), b.sky())
+}
+
 pub fn Voyage.is_at_anchor(self) -> Bool { @place == @port.anchorage() }
 
-pub fn Voyage.steer(edit self, heading: F64) { @heading = heading.floor_mod(360.0) }
+// An order moves neither the boat nor the clock, and never interrupts a landfall.
+spec fn is_only_an_order(before: Voyage, after: Voyage) -> Bool {
+  identical(after, Voyage { ..before, heading: after.heading, activity: after.activity })
+    and (after.activity == :mooring) == (before.activity == :mooring)
+}
 
-pub fn Voyage.hoist_sail(edit self) { @begin(:sailing) }
-pub fn Voyage.rest(edit self) { @begin(:resting) }
+pub fn Voyage.steer(edit self, heading: F64) {
+  claim is_only_an_order(old self, self)
+
+  @heading = heading.floor_mod(360.0)
+}
+
+pub fn Voyage.hoist_sail(edit self) {
+  claim is_only_an_order(old self, self)
+
+  @begin(:sailing)
+}
+
+pub fn Voyage.rest(edit self) {
+  claim is_only_an_order(old self, self)
+
+  @begin(:resting)
+}
 
 // Lowers the sail and waits for a star. It does nothing if that can't be seen from here.
 pub fn Voyage.watch(edit self, star: StarId, passage: Passage) {
+  claim is_only_an_order(old self, self)
+
   wait = @hours_until(star, passage) else return
   @begin(:watching(Watch { star, passage, until: @hours + wait }))
 }
@@ -75,18 +102,32 @@ fn Voyage.begin(edit self, activity: Activity) {
 
 // A sailor who's lost can always retrace her wake, which takes as long as sailing there would.
 pub fn Voyage.turn_back(edit self) {
+  claim @port == old @port
+  claim if old @activity == :mooring {
+    identical(self, old self)
+  } else {
+    identical(@place, @port.anchorage())
+  }
+
   if @activity == :mooring { return }
   self = Voyage(port: @port, hours: @hours + @place.distance_to(@port.anchorage()) / boat_speed)
 }
 
 // Lets some seconds of the player's time pass.
 pub fn Voyage.advance(edit self, seconds: F64) -> Event? {
-  // A note is of what she was watching for, and the boat has held still for it.
+  // The boat holds still while she rests or watches.
+  claim if old @activity is :resting | :watching(_) { identical(@place, old @place) }
+
+  // Reaching another island starts a landfall, which ends only at its anchorage, and is then told.
+  claim if @port != old @port { @activity == :mooring }
+  claim (result is some(:anchored(_))) == (old @activity == :mooring and @activity != :mooring)
+  claim if result is some(:anchored(island)) {
+    island == old @port and identical(@place, island.anchorage())
+  }
+
+  // A note is of what she was watching for.
   claim if result is some(:seen(note)) {
-    old @activity is :watching(watch)
-      and note.star == watch.star
-      and note.passage == watch.passage
-      and identical(@place, old @place)
+    old @activity is :watching(watch) and note.star == watch.star and note.passage == watch.passage
   }
 
   // A note names the waters that it was made in.

@@ -1,3 +1,4 @@
+import ../navigator { Fix }
 import ./directions { Leg }
 import ./signs
 
@@ -111,4 +112,69 @@ test "a note that's made at sea names the last port, but has the boat's own sky"
   (rising, highest) = (noted(voyage, 21, :rising), noted(voyage, 21, :highest))
   expect rising.whereabouts == :out_of(:kavu) and rising.degrees.is_near(43.18, 0.01)
   expect highest.whereabouts == :out_of(:kavu) and highest.degrees.is_near(77.95, 1e-6)
+}
+
+type Step =
+  | steer(u8)
+  | sail(quarter_seconds: u8)
+  | make_for_land
+  | rest
+  | watch(StarId, Passage)
+  | turn_back
+
+type Steps = List<Step> where it.size <= 12
+
+// Lets up to 2 seconds pass, as one hurried frame may, and checks all that must hold afterward.
+fn Voyage.checked_frame(edit self, seconds: F64) {
+  before = copy self
+  event = @advance(seconds)
+  expect @hours >= before.hours
+
+  // It makes 2.5 degrees an hour and the current 0.3, and it closes on a reef by one step at most.
+  expect before.place.distance_to(@place) <= 2.8 * (@hours - before.hours) + 0.12
+  expect Island.all.all(island => @place.distance_to(island.place()) > 1.49)
+  if event is some(:seen(note)) {
+    star = stars.star(note.star)
+    fix = Fix {
+      latitude: @place.latitude,
+      longitude: @place.longitude,
+      hours: @hours,
+      heading: 0.0,
+    }
+
+    sight = fix.sight(star.declination, star.ascension)
+    if note.passage == :rising {
+      expect sight.altitude.is_near(0.0, 1e-6) and note.degrees.is_near(sight.bearing, 1e-6)
+    } else {
+      expect note.degrees.is_near(star.declination - fix.latitude, 1e-6)
+      expect sight.altitude.is_near(90.0 - note.degrees.abs(), 1e-6)
+    }
+  }
+}
+
+test "on any voyage, the boat never jumps or grounds, and each note is true" (
+  port: Island,
+  steps: Steps,
+) {
+  var voyage = Voyage(port: port)
+  for step in steps {
+    match step {
+      :steer(heading) => voyage.steer(1.41 * F64(heading))
+      :sail(quarter_seconds) => {
+        voyage.hoist_sail()
+        for _ in 0..quarter_seconds / 8 { voyage.checked_frame(2.0) }
+      }
+      :make_for_land => voyage.steer(voyage.place.heading_to(islands.nearest(voyage.place).place()))
+      :rest => voyage.rest()
+      :watch(star, passage) => {
+        voyage.watch(star, passage)
+        while voyage.activity is :watching(_) { voyage.checked_frame(0.5) }
+      }
+      :turn_back => voyage.turn_back()
+    }
+
+    voyage.checked_frame(0.016)
+  }
+
+  expect json.try_decode<Voyage>(json.encode(voyage)) == voyage
 }
