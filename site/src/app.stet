@@ -3,6 +3,10 @@ import icons { Icon }
 import widgets/dialog
 import widgets/toasts
 import widgets/tooltips
+import ./rules/constellations { Constellations }
+import ./rules/sky { Sky }
+import ./rules/voyage { Voyage }
+import ./state/boat
 import ./state/book
 import ./state/eyes
 import ./state/keys
@@ -15,6 +19,15 @@ import ./views/landfall { Landfall }
 import ./views/notebook_panel { NotebookPanel }
 import ./views/sketch_card { SketchCard }
 import ./views/star_card { StarCard }
+
+// Nothing on the page makes up a sky of its own. Each comes from a voyage's place and time.
+claim never uses Sky.new except [Voyage.sky, Voyage.hours_until]
+
+// What can't be undone is done only after she has said yes.
+claim before book.start_over() { dialog.confirm returned true }
+claim before boat.start_over() { dialog.confirm returned true }
+claim before Voyage.turn_back(_) { dialog.confirm returned true }
+claim before Constellations.forget(_, _) { dialog.confirm returned true }
 
 view Page() {
   <div class="app dark" on.keydown={keys.press(event)}>

@@ -1,3 +1,4 @@
+import json
 import test_tabs { becomes_true, css, wait }
 import ./rules/islands { Island }
 import ./rules/notebook { Note, Notebook }
@@ -147,4 +148,50 @@ test "damaged saves and random steps don't break the page" {
   tab.reload()
   expect tab.is_visible("At anchor off Oruma")
   tab.run_random_steps(40)
+}
+
+test "the voyage waits while she's asked about starting over, and a no loses nothing" {
+  set_time_limit(3m)
+  known = Notebook { ..well_used_notebook(), found: [:oruma, :kavu] }
+  tab = embark(book: known, voyage: at_sea(-50.0, 0.0, 30.0, 90.0))
+  tab.click("Hoist sail")
+  tab.click("Hurry")
+  tab.click("Help")
+  tab.click("Start over")
+  wait(3s)
+  tab.click("Cancel")
+  expect shown(tab, "#sailed") == "0 hours sailed"
+  wait(2s)
+  tab.reload()
+  expect shown(tab, "#sailed") == "2 hours sailed" and shown(tab, "#found") == "2 of 12 islands"
+  expect tab.is_visible("Ember of the Heron")
+}
+
+test "a tab that slept through a voyage and a rename wakes to both" {
+  set_time_limit(3m)
+  var known = well_used_notebook()
+  tab = embark(book: known)
+  tab.hide()
+  known.constellations.rename("the Heron", "the Eel")
+  tab.store(:local, "notebook", json.encode(known), is_heard: false)
+  tab.store(:local, "voyage", json.encode(at_sea(-50.0, 0.0, 60.0, 90.0)), is_heard: false)
+  tab.show()
+  tab.click("Turn to port")
+  expect shown(tab, "#heading") == "Bow east (85°)" and shown(tab, "#date") == "Day 3, night"
+  expect tab.is_visible("Ember of the Eel")
+}
+
+test "a tab that comes back to no news sails on, even with changes that couldn't be saved" {
+  set_time_limit(3m)
+  tab = embark(book: well_used_notebook(), voyage: at_sea(-50.0, 0.0, 30.0, 90.0))
+  tab.set_storage_full(each(false, true))
+  tab.click("Constellations")
+  tab.click("Rename the Net")
+  keep_as(tab, "the Great Eel")
+  for key in ["s", "d"] { tab.press_in(css("canvas"), key) }
+  tab.hide()
+  tab.show()
+  wait(500ms)
+  expect tab.is_visible("Under sail") and shown(tab, "#heading") == "Bow east (95°)"
+  expect shown(tab, ".constellation h3") == "the Heron | the Great Eel"
 }

@@ -31,7 +31,9 @@ pub fn Constellation.members(self) -> List<StarId> {
 
   var found = List<StarId>()
   for line in @lines {
-    invariant every j in 0..found.size { every i in 0..j { found[i] != found[j] } }
+    invariant every j in 0..found.size {
+      every i in 0..j { found[i] != found[j] }
+    }
 
     if not found.has(line.from) { found.push(line.from) }
     if not found.has(line.to) { found.push(line.to) }

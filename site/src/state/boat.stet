@@ -1,5 +1,6 @@
 // The voyage that's under way.
 import storage
+import tab
 import vectors { vec2 }
 import ../paint/canoe { Pose }
 import ../rules/angles
@@ -31,6 +32,13 @@ fn at_rest(take earlier: Voyage) -> Voyage {
 }
 
 fn resume() { @voyage = at_rest(@saved.value) }
+
+// A tab that was frozen missed what the others saved, and would save its old boat over theirs.
+task catch_up {
+  run while tab.visible
+
+  @saved.read_again()
+}
 
 fn change(order: fn(edit Voyage)) {
   var next = copy @voyage

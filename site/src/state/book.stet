@@ -1,5 +1,6 @@
 // The sailor's notebook, which is saved in the browser and shared by every tab.
 import storage
+import tab
 import widgets/dialog
 import ../rules/constellations { Constellation, Name }
 import ../rules/islands { Island }
@@ -17,6 +18,13 @@ live saved = storage.slot("notebook", Notebook {})
 
 pub live notebook = @saved.value
 pub live compass_stars = @notebook.compass_stars()
+
+// A tab that was frozen missed what the others saved, and would go on showing old names.
+task catch_up {
+  run while tab.visible
+
+  @saved.read_again()
+}
 
 // Where it's lying open.
 pub var is_open = true

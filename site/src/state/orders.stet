@@ -22,7 +22,7 @@ pub fn advance(seconds: F64, is_still: Bool) {
   sweep = if is_still { 100.0 } else { seconds }
 
   // The voyage waits while she reads, or makes up her mind.
-  if @is_help_open or turn_back.running { return }
+  if @is_help_open or turn_back.running or start_over.running { return }
   match boat.advance(if boat.voyage.activity is :watching(_) { sweep } else { seconds }) {
     some(:seen(note)) => book.add_note(note)
     some(:anchored(island)) => arrive(island)

@@ -1,4 +1,6 @@
+import json
 import test_tabs { becomes_true, css, wait }
+import ../rules/notebook { Notebook }
 import ../sailor { at_sea, embark, keep_as, shown, sketch, tap_sky, tap_star, well_used_notebook }
 
 with test_tabs
@@ -40,4 +42,41 @@ test "forgetting a constellation asks first, and leaves its stars their own name
   expect shown(tab, ".constellation h3") == "the Net"
   tab.click("Directions")
   expect shown(tab, ".leg button").ends_with("a brilliant white star | Ember")
+}
+
+test "two tabs that rename at once can't take the same name, and no star changes hands" {
+  set_time_limit(3m)
+  (first, second) = (embark(book: well_used_notebook()), embark())
+  for (tab, name) in [(first, "the Heron"), (second, "the Net")] {
+    tab.click("Constellations")
+    tab.click("Rename {name}")
+  }
+
+  keep_as(first, "the Eel")
+  keep_as(second, "the Eel")
+  expect second.is_visible("Another constellation has that name.")
+  keep_as(second, "the Heron")
+  for tab in [first, second] {
+    expect shown(tab, ".constellation h3") == "the Eel | the Heron"
+  }
+
+  saved = json.decode<Notebook>(first.stored(:local, "notebook") else "")
+  before = well_used_notebook()
+  expect saved.constellations.all.map(each => each.lines)
+    == before.constellations.all.map(each => each.lines)
+  expect saved == Notebook { ..before, constellations: saved.constellations }
+}
+
+test "a rename reaches a sketch's warning, and the question about forgetting" {
+  set_time_limit(3m)
+  tab = embark(book: well_used_notebook())
+  sketch(tab, [79])
+  tab.click("Constellations")
+  tab.click("Rename the Net")
+  tab.type("New name", "the Eel")
+  tab.press("enter")
+  tap_star(tab, 21)
+  expect tab.is_visible("That star is already in the Eel.")
+  tab.click("Forget the Eel")
+  expect tab.is_visible("Forget the Eel?") and not tab.screen().contains("Net")
 }

@@ -34,10 +34,15 @@ pub view Help() {
     <p class="aside">
       "Drag to look, and scroll or pinch to zoom. With the focus on the sky, use the arrow keys, + and -, and press Enter for the star in the middle."
     </p>
-    <shortcuts.Sheet commands={keys.commands}/>
+    <KeySheet/>
     <footer class="row">
       <button class="ghost" on.click={orders.start_over()}>"Start over"</button>
       <button class="primary end" on.click={orders.show_help(false)}>"Back to the boat"</button>
     </footer>
   </dialog.Dialog>
+}
+
+// In a view of its own, this stays out of the proof about starting over.
+view KeySheet() {
+  <shortcuts.Sheet commands={keys.commands}/>
 }

@@ -143,3 +143,19 @@ test "a noted star can't be steered by in waters where it doesn't rise" {
   expect not tab.is_visible("Steer for its rising") and not tab.is_visible("Put it astern")
   expect tab.is_disabled("Watch it peak") == (latitude < 0.0)
 }
+
+// From latitude 50, star 21 rises at 43.2 and peaks in the south. From Oruma, it peaks in the
+// north.
+test "the sailor's eyes go to where a star rises or peaks in the boat's own waters" {
+  set_time_limit(3m)
+  tab = card_of(21, at_sea(50.0, 40.0, 12.0, 300.0))
+  for (order, heading) in [
+    ("Watch it rise", "Bow northeast (43°)"),
+    ("Watch it peak", "Bow south (180°)"),
+  ] {
+    tab.click(order)
+    wait(500ms)
+    tab.click("Steer where I look")
+    expect shown(tab, "#heading") == heading
+  }
+}
