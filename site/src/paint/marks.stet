@@ -7,6 +7,7 @@ import ../rules/notebook { Notebook }
 import ../rules/sketch { Figure }
 import ../rules/sky { Direction, among_stars, toward }
 import ../rules/stars { StarId }
+import ../rules/words
 import ./brush { Brush }
 import ./heavens
 
@@ -53,9 +54,9 @@ pub fn paint_chosen(brush: Brush, id: StarId) {
 
 // Marks where each star that she has seen rise comes up at this latitude.
 pub fn paint_compass(brush: Brush, book: Notebook, latitude: Latitude) {
-  for i, point in ["north", "east", "south", "west"] {
-    if brush.camera.on_screen(toward(90.0 * F64(i), 0.0)) is some(at) {
-      label(brush, point, at, 24.0, mist)
+  for quarter in [0.0, 90.0, 180.0, 270.0] {
+    if brush.camera.on_screen(toward(quarter, 0.0)) is some(at) {
+      label(brush, words.compass(quarter), at, 24.0, mist)
     }
   }
 

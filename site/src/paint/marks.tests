@@ -123,3 +123,15 @@ test "a sketch is painted between the stars that were tapped" {
   hold_still(tab, westward)
   expect has_gold(tab, middle)
 }
+
+// Straight up is at (450, 400), and 2 degrees from it is 935 * tan(1) or 16.3 pixels.
+test "the ring overhead is as wide as the notes' word for it" {
+  set_time_limit(3m)
+  tab = embark(voyage: voyage_at(Fix { ..westward, latitude: 50.0 }))
+  for _ in 0..12 { tab.press_in(css("canvas"), "up") }
+  hold_still(tab, Fix { ..westward, latitude: 50.0 })
+  for side in [-1.0, 1.0] {
+    rim = Pixel { x: 450.0, y: 400.0 + 16.3 * side }
+    expect light(tab, rim) > background(tab, rim.moved(0.0, -5.0 * side)) + 120
+  }
+}

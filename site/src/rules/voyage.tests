@@ -178,3 +178,13 @@ test "on any voyage, the boat never jumps or grounds, and each note is true" (
 
   expect json.try_decode<Voyage>(json.encode(voyage)) == voyage
 }
+
+// Along the equator at longitude 160, the current runs north.
+test "a current carries the boat off her heading" {
+  var voyage = Voyage { ..Voyage(), place: Place { latitude: 0.0, longitude: 158.0 } }
+  voyage.steer(90.0)
+  voyage.hoist_sail()
+  _ = voyage.advance(1.0 / 0.3)
+  expect voyage.hours.is_near(8.1, 1e-9)
+  expect voyage.place.latitude.is_near(0.3, 0.01) and voyage.place.longitude.is_near(160.5, 0.02)
+}

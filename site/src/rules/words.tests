@@ -18,3 +18,24 @@ test "the first day runs from dusk through the night to the afternoon" {
   expect dates
     == ["Day 1, dusk", "Day 1, night", "Day 1, dawn", "Day 1, morning", "Day 2, afternoon"]
 }
+
+test "the time of day is the boat's own" {
+  dates = [Island.oruma, :senna, :nahari, :ashai].map(port => date(Voyage(port: port, hours: 2.0)))
+  expect dates == ["Day 1, afternoon", "Day 1, night", "Day 1, night", "Day 1, morning"]
+}
+
+// On the equator, a star over it goes straight up from the east, at 15 degrees an hour.
+test "a star's card follows it across the sky" {
+  star = Star { id: 0, declination: 0.0, ascension: 180.0, magnitude: 200, tint: :red }
+  place = globe.Place { latitude: 0.0, longitude: 0.0 }
+  expect [5.9, 6.1, 8.0, 11.8, 12.1, 17.9].map(hour => standing(Sky(place, hour), star)) == [
+    "Below the horizon",
+    "Rising in the east",
+    "30° high in the east",
+    "87° high in the east",
+    "Straight overhead",
+    "Setting in the west",
+  ]
+  expect standing(Sky(place, 1.0), Star { ..star, ascension: 0.0, magnitude: 300 })
+    == "Hidden by daylight"
+}

@@ -94,3 +94,11 @@ test "home is painted dark against the sunset" {
   tab = embark()
   expect brightness(tab, 400.0, y_of(5.0)) < 100 and brightness(tab, 220.0, y_of(5.0)) > 200
 }
+
+test "an island is painted on its own bearing" {
+  set_time_limit(3m)
+
+  // It's noon. Oruma is 2 degrees due north, which is 30 degrees to port.
+  tab = embark(voyage: at_sea(20.0, 0.0, 1.0, 30.0))
+  expect brightness(tab, 203.0, y_of(1.0)) < 150 and brightness(tab, 697.0, y_of(1.0)) > 350
+}

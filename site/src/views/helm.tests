@@ -59,3 +59,17 @@ test "the helm names the brightest noted star that rises ahead or astern in the 
     expect shown(tab, ".rising") == expected
   }
 }
+
+// Kavu is at latitude 2 and longitude 27, and hasn't been found.
+test "the lookout points from the bow toward the land, and doesn't name it" {
+  set_time_limit(3m)
+  tab = embark()
+  for (latitude, longitude, heading, expected) in [
+    (-8.0, 27.0, 30.0, "A cloud stands still, off the port bow."),
+    (2.0, 20.0, 0.0, "Terns are flying home, to starboard."),
+    (6.0, 27.0, 180.0, "Land, dead ahead!"),
+  ] {
+    move_boat(tab, at_sea(latitude, longitude, 12.0, heading))
+    expect shown(tab, "#sign") == expected
+  }
+}

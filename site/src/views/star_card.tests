@@ -159,3 +159,12 @@ test "the sailor's eyes go to where a star rises or peaks in the boat's own wate
     expect shown(tab, "#heading") == heading
   }
 }
+
+// Star 21 is 60.2 degrees short of its peak, which from latitude -10 is on a bearing of 55.
+test "tapping a star's name turns her eyes to where it stands now" {
+  set_time_limit(3m)
+  tab = card_of(21, at_sea(-10.0, 173.6, 12.0, 200.0))
+  wait(500ms)
+  tab.click("Steer where I look")
+  expect shown(tab, "#heading") == "Bow northeast (55°)"
+}
