@@ -80,3 +80,17 @@ test "a rename reaches a sketch's warning, and the question about forgetting" {
   tab.click("Forget the Eel")
   expect tab.is_visible("Forget the Eel?") and not tab.screen().contains("Net")
 }
+
+test "the voyage waits while she's asked about forgetting, and goes on after either answer" {
+  set_time_limit(3m)
+  tab = embark(book: well_used_notebook(), voyage: at_sea(-50.0, 0.0, 30.0, 90.0))
+  tab.click("Constellations")
+  tab.click("Hoist sail")
+  tab.click("Hurry")
+  tab.click("Forget the Net")
+  wait(3s)
+  expect shown(tab, "#sailed") == "0 hours sailed"
+  tab.click(each("Cancel", "Forget it"))
+  wait(1s)
+  expect shown(tab, "#sailed") == "1 hour sailed"
+}
