@@ -12,6 +12,7 @@ import ./state/eyes
 import ./state/keys
 import ./state/orders
 import ./state/pencil
+import ./state/questions
 import ./views/deck { Deck }
 import ./views/helm { Helm, Lookout, Situation }
 import ./views/help { Coach, Help }
@@ -22,6 +23,9 @@ import ./views/star_card { StarCard }
 
 // Nothing on the page makes up a sky of its own. Each comes from a voyage's place and time.
 claim never uses Sky.new except [Voyage.sky, Voyage.hours_until]
+
+// Every question is one that the voyage waits for.
+claim never uses dialog.confirm except [questions.ask]
 
 // What can't be undone is done only after she has said yes.
 claim before book.start_over() { dialog.confirm returned true }

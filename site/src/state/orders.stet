@@ -1,5 +1,4 @@
 // What the sailor can do that involves more than one part of the page's state.
-import widgets/dialog
 import ../rules/directions { Side }
 import ../rules/islands { Island }
 import ../rules/notebook { Passage }
@@ -9,6 +8,7 @@ import ./boat
 import ./book
 import ./eyes
 import ./pencil
+import ./questions
 
 // The island whose landfall is being told.
 pub var landfall: Island? = none
@@ -22,7 +22,7 @@ pub fn advance(seconds: F64, is_still: Bool) {
   sweep = if is_still { 100.0 } else { seconds }
 
   // The voyage waits while she reads, or makes up her mind.
-  if @is_help_open or turn_back.running or start_over.running { return }
+  if @is_help_open or questions.is_open { return }
   match boat.advance(if boat.voyage.activity is :watching(_) { sweep } else { seconds }) {
     some(:seen(note)) => book.add_note(note)
     some(:anchored(island)) => arrive(island)
@@ -87,11 +87,8 @@ pub action turn_back() {
   skip if running
 
   question = "Turn back to {boat.voyage.port.title}?"
-  if await dialog.confirm(
-    question,
-    detail: "You'll retrace your wake, and keep all that you've noted.",
-    accept: "Turn back",
-  ) {
+  detail = "You'll retrace your wake, and keep all that you've noted."
+  if await questions.ask(question, detail, "Turn back") {
     boat.turn_back()
     eyes.follow(:bow)
   }
@@ -102,12 +99,7 @@ pub action start_over() {
 
   @is_help_open = false
   detail = "Your constellations, notes and islands will all be erased."
-  if await dialog.confirm(
-    "Start over?",
-    detail: detail,
-    accept: "Erase them",
-    is_destructive: true,
-  ) {
+  if await questions.ask("Start over?", detail, "Erase them", is_destructive: true) {
     pencil.discard()
     boat.start_over()
     book.start_over()
