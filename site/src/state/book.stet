@@ -1,12 +1,12 @@
 // The sailor's notebook, which is saved in the browser and shared by every tab.
 import storage
 import tab
-import widgets/dialog
 import ../rules/constellations { Constellation, Name }
 import ../rules/islands { Island }
 import ../rules/notebook { Note, Notebook }
 import ../rules/stars { StarId }
 import ./boat
+import ./questions
 
 pub table Part   | label: Str {
   directions     | "Directions"
@@ -58,12 +58,7 @@ pub action forget(name: Name) {
   skip if running
 
   detail = "Its stars keep their own names and notes."
-  if await dialog.confirm(
-    "Forget {name}?",
-    detail: detail,
-    accept: "Forget it",
-    is_destructive: true,
-  ) {
+  if await questions.ask("Forget {name}?", detail, "Forget it", is_destructive: true) {
     @saved.change(it => it.constellations.forget(name))
   }
 }
