@@ -27,3 +27,31 @@ test "stars are joined into a constellation, through the usual mistakes" {
   tap_star(tab, 79)
   expect shown(tab, ".sky-card h3") == "The third star of the Heron"
 }
+
+test "a sketch outlasts a reload, and can still be undone and kept" {
+  set_time_limit(3m)
+  tab = embark()
+  sketch(tab, [21, 26, 79, 56])
+  tab.reload()
+  expect shown(tab, "#lines") == "3 lines"
+  tab.click("Undo")
+  keep_as(tab, "the Heron")
+  tab.reload()
+  tab.click("Constellations")
+  expect shown(tab, ".constellation p") == "3 stars" and shown(tab, "#lines") == ""
+}
+
+test "Escape asks before it throws a sketch away" {
+  set_time_limit(3m)
+  tab = embark()
+  sketch(tab, [21, 26, 79, 56])
+  tab.click("Undo")
+  tab.press("escape")
+  expect shown(tab, "#lines") == "2 lines"
+  tab.click("Go on drawing")
+  expect shown(tab, "#lines") == "2 lines"
+  tab.press_in("Its name", "escape")
+  tab.click("Throw it away")
+  tab.reload()
+  expect shown(tab, "#lines") == ""
+}
