@@ -30,6 +30,7 @@ claim never uses dialog.confirm except [questions.ask]
 // What can't be undone is done only after she has said yes.
 claim before book.start_over() { dialog.confirm returned true }
 claim before boat.start_over() { dialog.confirm returned true }
+claim before pencil.discard() { dialog.confirm returned true }
 claim before Voyage.turn_back(_) { dialog.confirm returned true }
 claim before Constellations.forget(_, _) { dialog.confirm returned true }
 

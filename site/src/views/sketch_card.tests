@@ -55,3 +55,23 @@ test "Escape asks before it throws a sketch away" {
   tab.reload()
   expect shown(tab, "#lines") == ""
 }
+
+test "whatever interrupts a sketch, it's there afterward unless she has said yes" {
+  set_time_limit(3m)
+  tab = embark()
+  sketch(tab, [21, 26, 79])
+  for control in ["The sky", "Its name", "Keep", "Undo", "Cancel", "Hoist sail"] {
+    for key in ["escape", "n", "?"] {
+      tab.press_in(control, key)
+      if tab.count(css("dialog")) > 0 { tab.press("escape") }
+      expect (control, key, shown(tab, "#lines")) == (control, key, "2 lines")
+    }
+  }
+
+  tab.click("Cancel")
+  tab.reload()
+  expect shown(tab, "#lines") == "2 lines"
+
+  // Each tab has a pencil of its own.
+  expect shown(embark(), "#lines") == "" and shown(tab, "#lines") == "2 lines"
+}
