@@ -1,8 +1,10 @@
 // A constellation that's still being drawn. It's just the taps so far, which makes undoing exact.
+import json { Json }
 import ./constellations { Line }
 import ./stars { StarId }
 
 pub data Sketch { taps: List<StarId> }
+pub Sketch is Json
 
 // `tip` is the star that the next line starts from.
 pub data Figure { lines: List<Line> = [], tip: StarId? = none }

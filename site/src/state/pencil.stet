@@ -1,30 +1,50 @@
-// The constellation that's being drawn, if any.
+// The constellation that's being drawn, if any. Each tab has its own, which outlasts a reload.
+import storage
 import widgets/toasts
 import ../rules/constellations { Constellation, Name }
 import ../rules/sketch { Figure, Sketch }
 import ../rules/stars { StarId }
 import ./book
+import ./questions
 
-pub var draft: Sketch? = none
+live saved = storage.slot<Sketch?>("sketch", none, area: :session)
+
+pub live draft = @saved.value
 pub live figure = @draft?.figure() else Figure {}
 
-pub fn begin(star: StarId) { @draft = Sketch { taps: [star] } }
+pub fn begin(star: StarId) { @saved.set(Sketch { taps: [star] }) }
 
 pub fn tap(star: StarId) {
   if book.notebook.constellations.holding(star) is some(owner) {
     toasts.show("That star is already in {owner.name}.")
-  } else if edit @draft is some(draft) {
-    draft.taps.push(star)
+  } else {
+    @saved.change(it => if edit it is some(draft) { draft.taps.push(star) })
   }
 }
 
 pub fn undo() {
-  if edit @draft is some(draft) { _ = draft.taps.pop() }
+  @saved.change(it => if edit it is some(draft) { _ = draft.taps.pop() })
 }
 
-pub fn discard() { @draft = none }
+pub action cancel() {
+  skip if running
+
+  if @figure.lines.is_empty() { return @saved.set(none) }
+  detail = "Its lines aren't in your notebook yet."
+  if await questions.ask(
+    "Throw away this sketch?",
+    detail,
+    "Throw it away",
+    decline: "Go on drawing",
+    is_destructive: true,
+  ) {
+    discard()
+  }
+}
+
+pub fn discard() { @saved.set(none) }
 
 pub fn keep(name: Name) {
   book.add_constellation(Constellation { name, lines: @figure.lines })
-  @draft = none
+  @saved.set(none)
 }

@@ -4,10 +4,21 @@ import widgets/dialog
 var open_count = 0
 pub live is_open = @open_count > 0
 
-pub fn ask(question: Str, detail: Str, accept: Str, is_destructive: Bool = false) -> Bool {
+pub fn ask(
+  question: Str,
+  detail: Str,
+  accept: Str,
+  decline: Str? = none,
+  is_destructive: Bool = false,
+) -> Bool {
   @open_count += 1
-  is_yes =
-    await dialog.confirm(question, detail: detail, accept: accept, is_destructive: is_destructive)
+  is_yes = await dialog.confirm(
+    question,
+    detail: detail,
+    accept: accept,
+    decline: decline,
+    is_destructive: is_destructive,
+  )
   @open_count -= 1
   is_yes
 }

@@ -21,6 +21,8 @@ pub view NameForm(
     class="name-form"
     on.submit={submit()}
     on.keydown.escape={
+      // Otherwise the same press would close a question that canceling asks.
+      event.prevent_default()
       event.stop_propagation()
       on.cancel()
     }

@@ -17,7 +17,7 @@ pub view SketchCard() {
       takes_focus={false}
       problem={edit @problem}
       on.name={pencil.keep(value) catch reason { @problem = words.refusal(reason) }}
-      on.cancel={pencil.discard()}
+      on.cancel={pencil.cancel()}
     >
       <button type="button" class="small" on.click={pencil.undo()}>"Undo"</button>
     </NameForm>

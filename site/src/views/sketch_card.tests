@@ -22,6 +22,7 @@ test "stars are joined into a constellation, through the usual mistakes" {
   keep_as(tab, "the Heron")
   expect tab.is_visible("Another constellation has that name.") and shown(tab, "#lines") == "1 line"
   tab.click("Cancel")
+  tab.click("Throw it away")
   tap_star(tab, 56)
   expect shown(tab, ".sky-card h3") == "A bright amber star"
   tap_star(tab, 79)
@@ -74,4 +75,17 @@ test "whatever interrupts a sketch, it's there afterward unless she has said yes
 
   // Each tab has a pencil of its own.
   expect shown(embark(), "#lines") == "" and shown(tab, "#lines") == "2 lines"
+}
+
+test "a sketch with no lines goes without a question, and any sketch goes with the old voyage" {
+  set_time_limit(3m)
+  tab = embark()
+  sketch(tab, [21])
+  expect shown(tab, "#lines") == "0 lines"
+  tab.click("Cancel")
+  expect shown(tab, "#lines") == "" and tab.count(css("dialog")) == 0
+  sketch(tab, [21, 26])
+  for order in ["Help", "Start over", "Erase them"] { tab.click(order) }
+  tab.reload()
+  expect shown(tab, "#lines") == ""
 }
