@@ -195,3 +195,15 @@ test "a tab that comes back to no news sails on, even with changes that couldn't
   expect tab.is_visible("Under sail") and shown(tab, "#heading") == "Bow east (95°)"
   expect shown(tab, ".constellation h3") == "the Heron | the Great Eel"
 }
+
+test "an order in another tab doesn't put the boat back to the last whole hour" {
+  set_time_limit(3m)
+  (first, second) = (embark(voyage: at_sea(-50.0, 0.0, 30.0, 90.0)), embark())
+  first.click("Hoist sail")
+  wait(2500ms)
+  expect shown(first, "#sailed") == "1 hour sailed"
+  first.hide()
+  second.click("Turn to port")
+  first.show()
+  expect shown(first, "#sailed") == "1 hour sailed" and shown(first, "#heading") == "Bow east (85°)"
+}
