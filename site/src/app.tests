@@ -2,6 +2,7 @@ import json
 import test_tabs { becomes_true, css, wait }
 import ./rules/islands { Island }
 import ./rules/notebook { Note, Notebook }
+import ./rules/voyage { Voyage }
 import ./sailor { at_sea, embark, keep_as, shown, sketch, tap_sky, tap_star, well_used_notebook }
 
 with test_tabs
@@ -206,4 +207,29 @@ test "an order in another tab doesn't put the boat back to the last whole hour" 
   second.click("Turn to port")
   first.show()
   expect shown(first, "#sailed") == "1 hour sailed" and shown(first, "#heading") == "Bow east (85°)"
+}
+
+// Under sail, a second is 0.3 hours. The first frame of a watch for star 21 is 2.5 hours.
+test "however she leaves a tab that's under way, the boat is saved as she last saw it" {
+  set_time_limit(5m)
+  tab = embark(book: well_used_notebook(), voyage: at_sea(-50.0, 0.0, 30.0, 90.0))
+  (order, hours) = each(("Hoist sail", 0.15), ("Watch it peak", 2.5))
+  tab.click("Star notes")
+  tab.click("the first star of the Net")
+  tab.click(order)
+  start = json.decode<Voyage>(tab.stored(:local, "voyage") else "")
+  wait(500ms)
+  if each("hide", "reload") == "hide" { tab.hide() } else { tab.reload() }
+  saved = json.decode<Voyage>(tab.stored(:local, "voyage") else "")
+  expect (saved.hours - start.hours).is_near(hours, 0.01)
+  expect (saved.place == start.place) == (order == "Watch it peak")
+}
+
+test "a tab that's at rest doesn't stop another's sailing when it's hidden" {
+  set_time_limit(3m)
+  (first, second) = (embark(voyage: at_sea(-50.0, 0.0, 30.0, 90.0)), embark())
+  first.click("Hoist sail")
+  wait(2500ms)
+  second.hide()
+  expect first.is_visible("Under sail") and shown(first, "#sailed") == "1 hour sailed"
 }
