@@ -50,8 +50,9 @@ test "a reload finds the boat where it was, with its sail down" {
   tab.click("Hoist sail")
   tab.click("Hurry")
   wait(3s)
+  expect shown(tab, "#sailed") == "4 hours sailed"
   tab.reload()
-  expect tab.is_visible("Resting at sea") and shown(tab, "#sailed") == "3 hours sailed"
+  expect tab.is_visible("Resting at sea") and shown(tab, "#sailed") == "4 hours sailed"
   expect shown(tab, "#heading") == "Bow east (90°)" and shown(tab, "#date") == "Day 2, night"
 }
 

@@ -40,6 +40,14 @@ task catch_up {
   @saved.read_again()
 }
 
+// Another tab, or this one after a reload, goes on from where she left off. Only the tab that's
+// under way saves, since any other may be behind it.
+task hand_over {
+  run while not tab.visible
+
+  if @voyage.activity is :sailing | :watching(_) { @saved.set(@voyage) }
+}
+
 fn change(order: fn(edit Voyage)) {
   var next = copy @voyage
   order(edit next)
@@ -53,7 +61,7 @@ pub fn advance(seconds: F64) -> Event? {
   pace = if @is_hurrying and @is_sailing { hurried_pace } else { 1.0 }
   happened = @voyage.advance(pace * seconds)
 
-  // Saving every frame would be wasteful, so a reload may lose up to an hour of the voyage.
+  // Saving every frame would be wasteful, so it's done on the hour, and by `hand_over`.
   if @voyage.hours.floor() != hour or @voyage.activity != activity { @saved.set(@voyage) }
 
   // Nobody should hurry past the first sign of land.
