@@ -94,3 +94,17 @@ test "the voyage waits while she's asked about forgetting, and goes on after eit
   wait(1s)
   expect shown(tab, "#sailed") == "1 hour sailed"
 }
+
+test "a name that reads like another's is refused, and so is one that can't be seen" {
+  set_time_limit(3m)
+  tab = embark(book: well_used_notebook())
+  tab.click("Constellations")
+  tab.click("Rename the Net")
+  keep_as(tab, "the  Heron")
+  expect shown(tab, ".constellation h3") == "the Heron | the Net"
+  expect tab.is_visible("Another constellation has that name.")
+  keep_as(tab, "\u{200b}")
+  expect tab.is_visible("A name needs 1 to 32 characters.")
+  keep_as(tab, "The Net")
+  expect shown(tab, ".constellation h3") == "the Heron | The Net"
+}
