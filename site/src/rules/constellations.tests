@@ -34,3 +34,47 @@ test "saved text that puts a star in two constellations isn't read" {
   expect json.try_decode<Constellations>(json.encode(all)) == all
   expect json.try_decode<Constellations>(json.encode(all).replace("444", "2")) is none
 }
+
+// Ways to type a name differently that leave it the same name to a reader.
+table Respelling | from: Str | to: Str {
+  doubled_space  | " "       | "  "
+  unbroken_space | " "       | "\u{a0}"
+  capital        | "t"       | "T"
+  loose_accent   | "é"       | "e\u{301}"
+  zero_width     | "r"       | "r\u{200b}"
+  soft_hyphen    | "o"       | "\u{ad}o"
+}
+
+type Respellings = List<Respelling> where it.size <= 3
+
+test "however a name is respelled, only its own constellation can have it" (changes: Respellings) {
+  var typed: Text = "the Héron"
+  for change in changes { typed = typed.replace(change.from, change.to) }
+  name = read_name(typed) else panic("it's short enough")
+  var all = Constellations()
+  all.add(chain("the Héron", [1, 2]))
+  all.add(chain("the Heron", [3, 4]))
+  expect all.add(chain(name, [5, 6])) fails Refusal.name_taken
+  expect all.rename("the Heron", name) fails Refusal.name_taken
+  all.rename("the Héron", name)
+  expect all.all == [chain(name, [1, 2]), chain("the Heron", [3, 4])]
+}
+
+test "a name has to show something" {
+  unseen = ["", " ", "\u{a0}", "\u{ad}", "\u{200b}", "\u{200d}", "\u{2060}", "\u{3164}", "\u{fe0f}"]
+  for first in unseen {
+    for second in unseen { expect read_name("{first} {second}") is none }
+  }
+
+  for name in ["鷺", "✦", "👩\u{200d}🚀", "می\u{200c}رود"] { expect read_name(name) == name }
+}
+
+test "names that were saved alike are still read, and can be told apart" {
+  var all = Constellations()
+  all.add(chain("Heron", [1, 2]))
+  all.add(chain("Eel", [3, 4]))
+  var saved = json.decode<Constellations>(json.encode(all).replace("Eel", "heron"))
+  saved.rename("heron", "heron")
+  saved.rename("heron", "Eel")
+  expect saved == all
+}
