@@ -8,7 +8,19 @@ pub const longest_name = 32
 
 pub type Name = Text where 1 <= it.char_count() <= longest_name
 
-pub fn read_name(typed: Str) -> Name? { Name.of(unicode.trim(typed)) }
+pub fn read_name(typed: Str) -> Name? {
+  if as_read(typed).is_empty() { none } else { Name.of(unicode.trim(typed)) }
+}
+
+// What a reader takes from a name, whatever its capitals, its spacing and its invisible marks.
+fn as_read(name: Str) -> Text {
+  var visible = ""
+  for character in name.chars {
+    if not unicode.is_default_ignorable(character) { visible.push_char(character) }
+  }
+
+  unicode.name_key(unicode.words(visible).join(" "))
+}
 
 pub data Line { from: StarId, to: StarId } where from != to
 pub Line is Json
@@ -46,10 +58,17 @@ fn Constellation.meets(self, other: Constellation) -> Bool {
   other.lines.any(line => @has(line.from) or @has(line.to))
 }
 
+fn Constellation.reads_like(self, name: Str) -> Bool {
+  claim if @name == name { result }
+
+  as_read(@name) == as_read(name)
+}
+
 pub type Refusal = no_lines | star_taken | name_taken | forgotten
 
 pub type Constellations { pub readonly all: List<Constellation> }
-  // No star is in two constellations, and no two have the same name.
+  // No star is in two constellations, and no two have the same name. Names that only read alike
+  // are refused as they're given, since an older notebook that has some must still open.
   // allow(slow-guard): they're drawn by hand, so there are never many.
   claim every i, a in @all {
     every j, b in @all { i == j or (a.name != b.name and not a.meets(b)) }
@@ -60,18 +79,22 @@ pub Constellations is Json
 pub fn Constellations.new() -> Constellations { Constellations { all: [] } }
 
 pub fn Constellations.add(edit self, added: Constellation) {
-  spec is_new = every other in old @all { not other.meets(added) and other.name != added.name }
+  spec is_new = every other in old @all {
+    not other.meets(added) and not other.reads_like(added.name)
+  }
+
   claim succeeds == (is_new and not added.lines.is_empty())
   claim if fails { identical(self, old self) } else { @all == old @all + [added] }
 
   if added.lines.is_empty() { fail Refusal.no_lines }
   if @all.any(other => other.meets(added)) { fail Refusal.star_taken }
-  if @all.any(other => other.name == added.name) { fail Refusal.name_taken }
+  if @all.any(other => other.reads_like(added.name)) { fail Refusal.name_taken }
   @all.push(added)
 }
 
 pub fn Constellations.rename(edit self, from: Str, to: Name) {
-  spec is_free = to == from or every other in old @all { other.name != to }
+  spec is_free = to == from
+    or every other in old @all { other.name == from or not other.reads_like(to) }
   claim succeeds == (is_free and any each in old @all { each.name == from })
   claim if fails { identical(self, old self) }
 
@@ -83,7 +106,10 @@ pub fn Constellations.rename(edit self, from: Str, to: Name) {
   }
 
   at = @all.find_where(each => each.name == from) else fail Refusal.forgotten
-  if to != from and @all.any(other => other.name == to) { fail Refusal.name_taken }
+  if to != from and @all.any(other => other.name != from and other.reads_like(to)) {
+    fail Refusal.name_taken
+  }
+
   @all[at].name = to
 }
 
