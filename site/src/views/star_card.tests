@@ -168,3 +168,22 @@ test "tapping a star's name turns her eyes to where it stands now" {
   tab.click("Steer where I look")
   expect shown(tab, "#heading") == "Bow northeast (55°)"
 }
+
+// Star 21 is 78 degrees high, and her eyes put it somewhere on the canvas's middle line.
+test "tapping a star's name brings it into view, even when she has zoomed in" {
+  set_time_limit(3m)
+  tab = card_of(21, at_sea(22.0, 20.0, 3.0, 90.0))
+  tab.resize(1366, 650)
+  for _ in 0..6 { tab.press_in(css("canvas"), "+") }
+  tab.click(css(".rising-notes button"))
+  wait(500ms)
+  middle = tab.bounding_box(css("canvas")).width / 2.0
+  var is_found = false
+  for y in 20..650 by 40 {
+    tap_sky(tab, middle, F64(y))
+    is_found = shown(tab, ".sky-card li") == "Rose east-northeast (60°) at Oruma."
+    if is_found { break }
+  }
+
+  expect is_found
+}
