@@ -16,6 +16,15 @@ pub fn Gaze.turned(self, right: F64, up: F64, magnify: F64 = 1.0) -> Gaze {
   }
 }
 
+// Brings something in the sky into view. It's a little high, so that the sea shows if it can.
+pub fn Gaze.finding(self, direction: Direction) -> Gaze {
+  Gaze {
+    bearing: sky.bearing_of(direction),
+    pitch: sky.altitude_of(direction) - 15.0,
+    zoom: @zoom,
+  }.turned(0.0, 0.0)
+}
+
 pub data Point { x: F64, y: F64 }
 
 pub fn Point.distance_to(self, other: Point) -> F64 { (@x - other.x).hypot(@y - other.y) }

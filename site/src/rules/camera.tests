@@ -28,3 +28,15 @@ test "a tap on a star picks it, unless the sea or the daylight hides it" (id: St
     expect (camera.pick(now, at, 12.0) == id) == now.shows(stars.star(id))
   }
 }
+
+test "what she's finding is well within the screen, at any zoom" (
+  bearing: u16,
+  height: u8,
+  zoom: u8,
+) {
+  direction = toward(F64(bearing), F64(height % 91))
+  gaze = Gaze { bearing: 0.0 }.turned(0.0, 0.0, magnify: F64(zoom) / 64.0).finding(direction)
+  for (width, tall) in [(360.0, 640.0), (740.0, 360.0), (986.0, 650.0), (3440.0, 1300.0)] {
+    expect Camera(gaze, width, tall).on_screen(direction, margin: -40.0) is not none
+  }
+}

@@ -51,7 +51,7 @@ fn wanted() -> Gaze? {
 fn toward_star(star: Star) -> Gaze? {
   direction = boat.sky.direction_of(star)
   if direction.z < 0.0 { return toward_rising(star) }
-  Gaze { bearing: sky.bearing_of(direction), pitch: sky.altitude_of(direction) - 15.0 }
+  @gaze.finding(direction)
 }
 
 fn toward_rising(star: Star) -> Gaze? {
