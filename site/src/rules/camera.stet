@@ -20,7 +20,7 @@ pub fn Gaze.turned(self, right: F64, up: F64, magnify: F64 = 1.0) -> Gaze {
 pub fn Gaze.finding(self, direction: Direction) -> Gaze {
   Gaze {
     bearing: sky.bearing_of(direction),
-    pitch: sky.altitude_of(direction) - 15.0,
+    pitch: sky.altitude_of(direction) - 15.0 / @zoom,
     zoom: @zoom,
   }.turned(0.0, 0.0)
 }
