@@ -135,3 +135,22 @@ test "the ring overhead is as wide as the notes' word for it" {
     expect light(tab, rim) > background(tab, rim.moved(0.0, -5.0 * side)) + 120
   }
 }
+
+test "a constellation is labeled over the stars in view when its highest is off the screen" {
+  set_time_limit(3m)
+  high = stars.catalog.first_where(
+    star => -400.0 < star_pixel(westward, star.id).y < -100.0
+      and westward.sight(star.declination, star.ascension).altitude > 70.0
+  ) else panic("one is nearly overhead")
+  tab = still_view(westward)
+  var scans = List<List<Int>>()
+  for name in ["Heron", "Whale"] {
+    var book = Notebook {}
+    book.constellations.add(Constellation { name, lines: [Line { from: 26, to: high.id }] })
+    tab.store(:local, "notebook", json.encode(book))
+    wait(500ms)
+    scans.push(scan_above(tab, 26, 26))
+  }
+
+  expect differences(scans[0], scans[1]) >= 10
+}
