@@ -10,6 +10,7 @@ import ../rules/stars { StarId }
 import ../rules/words
 import ./brush { Brush }
 import ./heavens
+import ./labels
 
 const typeface = `"Iowan Old Style", "Palatino Linotype", Palatino, Georgia, serif`
 const gold = "rgb(240 205 132 / 0.9)"
@@ -17,8 +18,10 @@ const mist = "rgb(190 210 240 / 0.55)"
 
 fn direction_of(brush: Brush, id: StarId) -> Direction { brush.sky.direction_of(stars.star(id)) }
 
+fn set_font(brush: Brush, size: Int) { brush.pen.font = "italic {size}px {typeface}" }
+
 fn label(brush: Brush, text: Str, at: Point, lower: F64, color: Str, size: Int = 14) {
-  brush.pen.font = "italic {size}px {typeface}"
+  set_font(brush, size)
   brush.pen.text_align = :center
   brush.pen.fill_style = color
   brush.pen.fill_text(text, at.x, at.y + lower)
@@ -82,19 +85,14 @@ pub fn paint_names(brush: Brush, book: Notebook) {
 
 fn paint_constellation(brush: Brush, constellation: Constellation) {
   claim before label(_, text, _, _, _, _) { text == constellation.name }
+  claim after labels.place(_, _, _) returned some(_) { label called }
 
   for line in constellation.lines { join(brush, line, "rgb(160 205 255 / 0.6)") }
-  points = constellation.members().filter_map(id => risen_at(brush, id))
-  top = points.map(point => point.y).min() else return
-  middle = points.sum(point => point.x) / F64(points.size)
-  label(
-    brush,
-    constellation.name,
-    Point { x: middle, y: top },
-    -20.0,
-    "rgb(185 218 255 / 0.9)",
-    size: 18,
-  )
+  set_font(brush, labels.size)
+  width = brush.pen.measure_text(constellation.name).width
+  members = constellation.members().map(id => direction_of(brush, id))
+  at = labels.place(brush.camera, members, width) else return
+  label(brush, constellation.name, at, 0.0, "rgb(185 218 255 / 0.9)", size: labels.size)
 }
 
 fn risen_at(brush: Brush, id: StarId) -> Point? {
