@@ -6,8 +6,11 @@ import ../rules/sky { Direction }
 pub const size = 18
 
 // The middle of the baseline, for a name that's `width` pixels wide and belongs to these stars.
+// It stands over those that are in view, and is none if there aren't any.
 pub fn place(camera: Camera, stars: [Direction], width: F64) -> Point? {
-  points = stars.filter(star => star.z >= 0.0).filter_map(star => camera.project(star))
+  points = stars.filter(star => star.z >= 0.0).filter_map(star => camera.on_screen(star))
   top = try points.map(point => point.y).min()
-  Point { x: points.sum(point => point.x) / F64(points.size), y: top - 20.0 }
+  middle = points.sum(point => point.x) / F64(points.size)
+  margin = min(width, camera.width) / 2.0
+  Point { x: middle.clamp(margin, camera.width - margin), y: max(top - 20.0, F64(size)) }
 }

@@ -18,3 +18,8 @@ test "a name is whole on the screen, by its stars, just when one of them is in v
     expect in_view.any(star => (star.y - at.y).abs() < 21.0)
   }
 }
+
+test "a name that's wider than the screen is centered on it" {
+  camera = Camera(Gaze { bearing: 0.0 }, 150.0, 800.0)
+  expect place(camera, [sky.toward(5.0, 10.0)], 200.0)?.x == 75.0
+}
