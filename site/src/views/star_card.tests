@@ -187,3 +187,14 @@ test "tapping a star's name brings it into view, even when she has zoomed in" {
 
   expect is_found
 }
+
+// At this hour, the faint star 121 is 1.7 degrees above the sea.
+test "the keyboard can pick a star that's just above the sea" {
+  set_time_limit(3m)
+  tab = card_of(121, Voyage(hours: 12.0))
+  wait(500ms)
+  note = shown(tab, ".sky-card li")
+  tab.click("Close")
+  for key in ["+", "+", "+", "enter"] { tab.press_in(css("canvas"), key) }
+  expect note.starts_with("Rose") and shown(tab, ".sky-card li") == note
+}
