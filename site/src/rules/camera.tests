@@ -40,3 +40,17 @@ test "what she's finding is well within the screen, at any zoom" (
     expect Camera(gaze, width, tall).on_screen(direction, margin: -40.0) is not none
   }
 }
+
+test "the keyboard points where she looks, which can be any part of the sky" (
+  bearing: u16,
+  tenths: u16,
+  zoom: u8,
+) {
+  altitude = F64(tenths % 901) / 10.0
+  gaze = Gaze { bearing: F64(bearing), pitch: altitude }.turned(0.0, 0.0, magnify: F64(zoom) / 64.0)
+  camera = Camera(gaze, 900.0, 800.0)
+  star = camera.project(toward(F64(bearing), altitude)) else panic("she's looking at it")
+
+  // She can't look lower than 1 degree, which at full zoom is 24.5 pixels above the sea.
+  expect camera.aim().distance_to(star) < (if altitude < 1.0 { 25.0 } else { 1e-6 })
+}

@@ -39,9 +39,7 @@ fn lift(event: PointerEvent) {
 fn tap(at: Point, reach: F64) { orders.tap(@camera.pick(boat.sky, at, reach)) }
 
 fn press_key(event: KeyEvent) {
-  if event.key == "Enter" {
-    return tap(Point { x: @camera.width / 2.0, y: @camera.height / 2.0 }, 90.0)
-  }
+  if event.key == "Enter" { return tap(@camera.aim(), 90.0) }
 
   motion = gestures.key(event, @camera.width, @camera.height) else return
   event.prevent_default()
