@@ -35,10 +35,11 @@ canvas {
 }
 
 /* Enter picks the star that's nearest this ring. */
-.deck:has(canvas:focus-visible)::after {
-  content: "";
+canvas:focus-visible + .aim {
   position: absolute;
-  inset: calc(50% - 2rem);
+  width: 4rem;
+  height: 4rem;
+  translate: -50% -50%;
   border: 1px dashed var(--gold);
   border-radius: 50%;
   pointer-events: none;

@@ -82,8 +82,8 @@ pub fn Camera.horizon(self) -> Circle {
   Circle { center: Point { x: @center.x, y: @center.y - radius * @up.z }, radius }
 }
 
-// Where the keyboard points.
-pub fn Camera.aim(self) -> Point { Point { x: @width / 2.0, y: @height / 2.0 } }
+// The keyboard points where she looks. The middle of the screen never comes down to the sea.
+pub fn Camera.aim(self) -> Point { @center }
 
 // The visible star that a tap at this point most likely means. A bright one is easier to hit.
 pub fn Camera.pick(self, now: Sky, at: Point, reach: F64) -> StarId? {

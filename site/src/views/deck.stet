@@ -28,6 +28,7 @@ pub view Deck() {
     on.wheel.prevent={eyes.drag(gestures.wheel(event, always_zooms: true), @camera)}
     on.keydown={press_key(event)}
   ></canvas>
+  <div class="aim" style.left="{@camera.aim().x}px" style.top="{@camera.aim().y}px"></div>
 }
 
 fn lift(event: PointerEvent) {

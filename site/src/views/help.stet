@@ -32,7 +32,7 @@ pub view Help() {
       "Watch for a cloud with a green underside, and then for terns flying home. Sail up to an island to anchor there."
     </p>
     <p class="aside">
-      "Drag to look, and scroll or pinch to zoom. With the focus on the sky, use the arrow keys, + and -, and press Enter for the star in the middle."
+      "Drag to look, and scroll or pinch to zoom. With the focus on the sky, use the arrow keys, + and -, and press Enter for the star in the ring."
     </p>
     <KeySheet/>
     <footer class="row">

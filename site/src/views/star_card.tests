@@ -197,4 +197,9 @@ test "the keyboard can pick a star that's just above the sea" {
   tab.click("Close")
   for key in ["+", "+", "+", "enter"] { tab.press_in(css("canvas"), key) }
   expect note.starts_with("Rose") and shown(tab, ".sky-card li") == note
+
+  // The ring shows where that was: 66% of the way down, for a gaze that's nearly level.
+  ring = tab.bounding_box(css(".aim"))
+  expect (ring.x + ring.width / 2.0).is_near(450.0, 1.0)
+  expect (ring.y + ring.height / 2.0).is_near(525.9, 1.0)
 }
