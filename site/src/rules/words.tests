@@ -39,3 +39,10 @@ test "a star's card follows it across the sky" {
   expect standing(Sky(place, 1.0), Star { ..star, ascension: 0.0, magnitude: 300 })
     == "Hidden by daylight"
 }
+
+// Star 294 passes over latitude 68.02, so from Oruma it just clears the sea in the north.
+test "a star that never sets isn't said to be setting" {
+  (voyage, star) = (Voyage(hours: 6.5), stars.star(294))
+  expect hindrance(voyage, star) == "In these waters it never sets."
+  expect standing(voyage.sky(), star) == "Low in the north"
+}
