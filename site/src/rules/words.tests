@@ -46,3 +46,18 @@ test "a star that never sets isn't said to be setting" {
   expect hindrance(voyage, star) == "In these waters it never sets."
   expect standing(voyage.sky(), star) == "Low in the north"
 }
+
+// A star crosses the horizon just if its declination and the latitude come to less than 90.
+test "a card speaks of rising or setting only for a star that does" (north: i8, hours: u8) {
+  latitude = F64(north % 70) + 0.005
+  now = Sky(globe.Place { latitude, longitude: 0.0 }, F64(hours) / 10.0)
+  for star in stars.catalog[..300] {
+    said = standing(now, star)
+    if star.declination.abs() + latitude.abs() < 90.0 {
+      expect not said.starts_with("Low")
+    } else {
+      expect not said.starts_with("Rising") and not said.starts_with("Setting")
+      expect (said == "Below the horizon") == (now.direction_of(star).z < 0.0)
+    }
+  }
+}
