@@ -87,11 +87,13 @@ pub fn observation(note: Note) -> Text {
 pub fn standing(now: Sky, star: Star) -> Text {
   direction = now.direction_of(star)
   height = sky.altitude_of(direction)
-  if height <= -0.5 { return "Below the horizon" }
+  rises_here = now.hours_until_rising(star) is not none
+  if height <= -0.5 or (height < 0.0 and not rises_here) { return "Below the horizon" }
   if star.magnitude > now.faintest_magnitude() { return "Hidden by daylight" }
   if height >= 90.0 - sky.overhead_tolerance { return "Straight overhead" }
   point = compass(sky.bearing_of(direction))
   if height >= 3.0 { return "{whole(height)}° high in the {point}" }
+  if not rises_here { return "Low in the {point}" }
   if direction.x > 0.0 { "Rising in the {point}" } else { "Setting in the {point}" }
 }
 
