@@ -1,5 +1,5 @@
 import json
-import test_tabs { becomes_true, css, wait }
+import test_tabs { BrowserTab, becomes_true, css, wait }
 import ./rules/islands { Island }
 import ./rules/notebook { Note, Notebook }
 import ./rules/voyage { Voyage }
@@ -233,4 +233,22 @@ test "a tab that's at rest doesn't stop another's sailing when it's hidden" {
   wait(2500ms)
   second.hide()
   expect first.is_visible("Under sail") and shown(first, "#sailed") == "1 hour sailed"
+}
+
+// A level gaze has the horizon just under 66% of the way down the canvas.
+fn horizon_y(tab: BrowserTab) -> F64 {
+  box = tab.bounding_box(css("canvas"))
+  box.y + 0.66 * box.height + 0.005 * (box.width + box.height)
+}
+
+test "on a small phone, a star's card doesn't cover the star as it rises" {
+  set_time_limit(3m)
+  tab = embark()
+  tab.resize(360, 640)
+  tab.set_reduced_motion(true)
+  tab.click("a brilliant white star")
+  tab.click("Watch it rise")
+  wait(500ms)
+  expect shown(tab, "#standing") == "Rising in the southeast"
+  expect horizon_y(tab) < tab.bounding_box(css(".sky-card")).y
 }
