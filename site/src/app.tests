@@ -252,3 +252,19 @@ test "on a small phone, a star's card doesn't cover the star as it rises" {
   expect shown(tab, "#standing") == "Rising in the southeast"
   expect horizon_y(tab) < tab.bounding_box(css(".sky-card")).y
 }
+
+// Ember's card has both notes, and a name that takes two lines on the narrowest of these.
+test "on any phone, a full card leaves clear the place where its star rises" {
+  set_time_limit(3m)
+  var known = well_used_notebook()
+  known.add_note(Note { star: 24, passage: :highest, degrees: -20.0, whereabouts: :at(:oruma) })
+  known.constellations.rename("the Heron", "the Heron Who Waits for the Tide")
+  tab = embark(book: known)
+  tab.click("Ember of the Heron Who Waits for the Tide")
+  for (width, height) in [(320, 568), (375, 553), (390, 664), (412, 780), (667, 375), (844, 390)] {
+    tab.resize(width, height)
+    card = tab.bounding_box(css(".sky-card"))
+    is_clear = horizon_y(tab) < card.y or F64(width) / 2.0 < card.x
+    expect (width, height, is_clear) == (width, height, true)
+  }
+}
