@@ -154,3 +154,40 @@ test "a constellation is labeled over the stars in view when its highest is off 
 
   expect differences(scans[0], scans[1]) >= 10
 }
+
+// How far apart two scans' letters are, whatever their colors.
+fn mismatch(a: [Int], b: [Int]) -> F64 {
+  (first, second) = (ink(a), ink(b))
+  List.filled_by(a.size, i => (first[i] - second[i]).abs()).sum()
+}
+
+// From 0 for a scan's darkest pixel to 1 for its lightest.
+fn ink(scanned: [Int]) -> List<F64> {
+  sorted = scanned.sorted()
+  scanned.map(each => F64(each - sorted[0]) / F64(sorted[sorted.size - 1] - sorted[0]))
+}
+
+// Fonts vary, so each word is compared with a star's name in the same letters. Star 0 is due north.
+test "each compass word stands on its own bearing" {
+  set_time_limit(3m)
+  fix = Fix { latitude: 0.0, longitude: 133.1, hours: 12.0, heading: 0.0 }
+  tab = still_view(fix)
+  var samples = List<List<Int>>()
+  for word in ["north", "east", "south", "west"] {
+    var book = Notebook {}
+    book.name_star(0, Name.of(word))
+    tab.store(:local, "notebook", json.encode(book))
+    wait(500ms)
+    samples.push(scan(tab, star_pixel(fix, 0).moved(0.0, 28.0)))
+  }
+
+  for quarter in 0..4 {
+    facing = Fix { ..fix, heading: 90.0 * F64(quarter) }
+    tab.store(:local, "voyage", json.encode(voyage_at(facing)))
+    tab.reload()
+    wait(1500ms)
+    seen =
+      scan(tab, facing.pixel(Sight { bearing: facing.heading, altitude: 0.0 }).moved(0.0, 24.0))
+    expect samples.min_by(sample => mismatch(sample, seen)) == samples[quarter]
+  }
+}
