@@ -89,3 +89,15 @@ test "a sketch with no lines goes without a question, and any sketch goes with t
   tab.reload()
   expect shown(tab, "#lines") == ""
 }
+
+test "she can still draw when nothing can be saved" {
+  set_time_limit(3m)
+  tab = embark()
+  tab.set_storage_full(true)
+  sketch(tab, [21, 26, 79, 56])
+  tab.click("Undo")
+  expect shown(tab, "#lines") == "2 lines"
+  keep_as(tab, "the Heron")
+  tab.click("Constellations")
+  expect shown(tab, ".constellation p") == "3 stars" and shown(tab, "#lines") == ""
+}
