@@ -3,6 +3,7 @@ import json { Json }
 import ./constellations { Constellation, Constellations, Name }
 import ./islands { Island }
 import ./stars { StarId }
+import ./words
 
 // The two moments at which a star is worth watching.
 pub type Passage = rising | highest
@@ -42,10 +43,9 @@ pub fn Notebook.add_note(edit self, note: Note) {
   claim @latest_note(note.star, note.passage) is some(latest) and identical(latest, note)
   claim identical(self, Notebook { ..old self, notes: @notes })
 
-  // No note of another star, another passage or other waters is lost.
+  // A note is lost only to one of the same star that reads exactly like it.
   claim every earlier in old @notes {
-    (earlier.star, earlier.passage, earlier.whereabouts)
-        == (note.star, note.passage, note.whereabouts)
+    (earlier.star == note.star and words.observation(earlier) == words.observation(note))
       or any kept in @notes { identical(kept, earlier) }
   }
 

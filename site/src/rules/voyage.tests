@@ -1,6 +1,8 @@
 import ../navigator { Fix }
 import ./directions { Leg }
+import ./notebook { Notebook }
 import ./signs
+import ./words
 
 // Plays for up to five minutes, or until something happens.
 fn Voyage.play(edit self) -> Event? {
@@ -112,6 +114,27 @@ test "a note that's made at sea names the last port, but has the boat's own sky"
   (rising, highest) = (noted(voyage, 21, :rising), noted(voyage, 21, :highest))
   expect rising.whereabouts == :out_of(:kavu) and rising.degrees.is_near(43.18, 0.01)
   expect highest.whereabouts == :out_of(:kavu) and highest.degrees.is_near(77.95, 1e-6)
+}
+
+type Watched { is_ember: Bool, passage: Passage, half_hours_south: u8 }
+type Watches = List<Watched> where it.size <= 12
+
+// With two stars and short runs, notes often repeat, and often differ by just a degree or an hour.
+test "whatever she has read in her notes is still there, once, after any later watch" (
+  watches: Watches,
+) {
+  var voyage = Voyage(), book = Notebook {}, read = List<(StarId, Text)>()
+  voyage.steer(180.0)
+  for watched in watches {
+    voyage.hoist_sail()
+    _ = voyage.advance(F64(watched.half_hours_south % 3) * 0.5 / 0.3)
+    note = noted(voyage, if watched.is_ember { 24 } else { 21 }, watched.passage)
+    book.add_note(note)
+    line = (note.star, words.observation(note))
+    if read.find(line) is some(at) { _ = read.remove(at) }
+    read.push(line)
+    expect book.notes.map(kept => (kept.star, words.observation(kept))) == read
+  }
 }
 
 type Step =
