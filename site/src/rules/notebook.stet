@@ -13,7 +13,15 @@ pub type Whereabouts = at(Island) | out_of(Island)
 pub Whereabouts is Json
 
 // For a rising, `degrees` is the bearing. Otherwise it's how far north of overhead the star passed.
-pub data Note { star: StarId, passage: Passage, degrees: F64, whereabouts: Whereabouts }
+// Only a note that's made at sea has `hours_sailed`, and one from an older notebook may not.
+pub data Note {
+  star: StarId,
+  passage: Passage,
+  degrees: F64,
+  whereabouts: Whereabouts,
+  hours_sailed: F64? = none,
+}
+
 pub Note is Json
 
 pub data Notebook {
@@ -38,7 +46,6 @@ pub fn Notebook.add_island(edit self, island: Island) -> Bool {
 
 pub fn Notebook.has_every_island(self) -> Bool { Island.all.all(island => @found.has(island)) }
 
-// Watching the same thing from the same waters replaces the earlier note.
 pub fn Notebook.add_note(edit self, note: Note) {
   claim @latest_note(note.star, note.passage) is some(latest) and identical(latest, note)
   claim identical(self, Notebook { ..old self, notes: @notes })
@@ -49,7 +56,8 @@ pub fn Notebook.add_note(edit self, note: Note) {
       or any kept in @notes { identical(kept, earlier) }
   }
 
-  @notes.retain(earlier => Note { ..earlier, degrees: note.degrees } != note)
+  wording = words.observation(note)
+  @notes.retain(earlier => earlier.star != note.star or words.observation(earlier) != wording)
   @notes.push(note)
 }
 

@@ -18,14 +18,15 @@ test "a star is called by its look, then its constellation, then its own name" {
 
 expect [9, 10, 11, 21, 22, 23, 112].map(ordinal).join(" ") == "ninth 10th 11th 21st 22nd 23rd 112th"
 
-test "a note replaces only one of the same thing from the same waters" {
+test "a note replaces only one of the same star that reads the same" {
   var book = Notebook {}
   first = Note { star: 17, passage: :rising, degrees: 67.0, whereabouts: :at(:oruma) }
   elsewhere = Note { ..first, whereabouts: :at(:kavu) }
   overhead = Note { ..first, star: 4, passage: :highest }
-  again = Note { ..first, degrees: 66.0 }
-  for note in [first, elsewhere, overhead, again] { book.add_note(note) }
-  expect book.notes == [elsewhere, overhead, again]
-  expect book.compass_stars() == [17]
+  neighbor = Note { ..first, star: 18 }
+  (nearly, again) = (Note { ..first, degrees: 66.0 }, Note { ..first, degrees: 67.4 })
+  for note in [first, elsewhere, overhead, neighbor, nearly, again] { book.add_note(note) }
+  expect book.notes == [elsewhere, overhead, neighbor, nearly, again]
+  expect book.compass_stars() == [17, 18]
   expect book.has_seen_rise(17) and not book.has_seen_rise(4)
 }

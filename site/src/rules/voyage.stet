@@ -130,11 +130,13 @@ pub fn Voyage.advance(edit self, seconds: F64) -> Event? {
     old @activity is :watching(watch) and note.star == watch.star and note.passage == watch.passage
   }
 
-  // A note names the waters that it was made in.
+  // A note names the waters that it was made in, and at sea it has the helm's hours.
   claim if result is some(:seen(note)) {
     match note.whereabouts {
-      :at(island) => island == @port and @place == island.anchorage()
-      :out_of(island) => island == @port and @place != island.anchorage()
+      :at(island) => island == @port and @place == island.anchorage() and note.hours_sailed is none
+      :out_of(island) => island == @port
+        and @place != island.anchorage()
+        and identical(note.hours_sailed, some(@hours_sailed))
     }
   }
 
@@ -214,6 +216,7 @@ fn Voyage.observe(self, watch: Watch) -> Note {
     :highest => angles.asin(direction.y)
   }
 
-  whereabouts: Whereabouts = if @is_at_anchor() { :at(@port) } else { :out_of(@port) }
-  Note { star: watch.star, passage: watch.passage, degrees, whereabouts }
+  note = Note { star: watch.star, passage: watch.passage, degrees, whereabouts: :at(@port) }
+  if @is_at_anchor() { return note }
+  Note { ..note, whereabouts: :out_of(@port), hours_sailed: @hours_sailed }
 }

@@ -73,6 +73,8 @@ pub fn lookout(seen: Sighting, heading: F64, found: [Island]) -> Text {
 pub fn observation(note: Note) -> Text {
   waters = match note.whereabouts {
     :at(island) => "at {island.title}"
+    :out_of(island) if note.hours_sailed is some(sailed) =>
+      "at sea, {hours(sailed)} out of {island.title}"
     :out_of(island) => "at sea out of {island.title}"
   }
 

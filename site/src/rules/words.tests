@@ -13,6 +13,17 @@ test "the lookout doesn't give away the name of an island that hasn't been found
   expect lookout(seen, 90.0, [:oruma, :kavu]) == "Kavu lies dead ahead."
 }
 
+test "a note at sea rounds its hours as the helm does" {
+  note = Note { star: 24, passage: :rising, degrees: 88.1, whereabouts: :out_of(:kavu) }
+  expect [0.49, 0.5, 12.6].map(sailed => observation(Note { ..note, hours_sailed: sailed })) == [
+    "Rose east (88°) at sea, 0 hours out of Kavu.",
+    "Rose east (88°) at sea, 1 hour out of Kavu.",
+    "Rose east (88°) at sea, 13 hours out of Kavu.",
+  ]
+  expect observation(Note { ..note, passage: :highest, degrees: -1.0, hours_sailed: 2.0 })
+    == "Passed straight overhead at sea, 2 hours out of Kavu."
+}
+
 test "the first day runs from dusk through the night to the afternoon" {
   dates = [7.1, 13.0, 18.0, 22.0, 27.0].map(hours => date(Voyage(hours: hours)))
   expect dates

@@ -117,8 +117,8 @@ test "a star that's watched away from home is noted there, beside the note from 
     ),
     (
       at_sea(50.0, 40.0, 12.0, 0.0, port: :kavu),
-      "Rose northeast (43°) at sea out of Kavu.",
-      "Passed 22° south of overhead at sea out of Kavu.",
+      "Rose northeast (43°) at sea, 0 hours out of Kavu.",
+      "Passed 22° south of overhead at sea, 0 hours out of Kavu.",
       "68° high in the south",
     ),
   )

@@ -1,5 +1,4 @@
 import test_tabs { BrowserTab, css, wait }
-import ../rules/notebook { Note, Notebook }
 import ../sailor { at_sea, embark, shown }
 
 with test_tabs
@@ -8,10 +7,9 @@ const first_peak = "Passed 13° south of overhead at sea, 0 hours out of Oruma."
 const second_peak = "Passed 6° south of overhead at sea, 3 hours out of Oruma."
 
 // Ember passes over latitude 1.79, and the boat is at 15 with her bow south.
-fn under_ember(notes: List<Note> = []) -> BrowserTab {
-  var known = Notebook { notes }
-  known.name_star(24, "Ember")
-  tab = embark(book: known, voyage: at_sea(15.0, 10.0, 10.0, 180.0))
+fn under_ember(saved_notes: Str = "") -> BrowserTab {
+  tab = embark(voyage: at_sea(15.0, 10.0, 10.0, 180.0))
+  tab.store(:local, "notebook", `{"given_names":[[24,"Ember"]],"notes":[` + saved_notes + "]}")
   tab.set_reduced_motion(true)
   tab.click("Ember")
   tab.click("Star notes")
@@ -33,7 +31,7 @@ test "a second note at sea stands beside the first, and each gives the hours sai
   set_time_limit(3m)
   tab = under_ember()
   watch_peak(tab)
-  first_card = shown(tab, ".sky-card li")
+  expect shown(tab, ".sky-card li") == first_peak
   sail_three_hours(tab)
   expect shown(tab, "#sailed") == "3 hours sailed"
   for _ in 0..2 {
@@ -41,6 +39,16 @@ test "a second note at sea stands beside the first, and each gives the hours sai
     expect tab.texts(css(".highest-notes span")) == [second_peak, first_peak]
     expect shown(tab, ".sky-card li") == second_peak
   }
+}
 
-  expect first_card == first_peak
+test "an older notebook's note from the sea keeps its wording, and a new one doesn't replace it" {
+  set_time_limit(3m)
+  older = "Passed 13° south of overhead at sea out of Oruma."
+  tab = under_ember(
+    saved_notes: `{"star":24,"passage":"highest","degrees":-13.21,"whereabouts":{"out_of":"oruma"}}`
+  )
+  expect shown(tab, ".highest-notes span") == older and shown(tab, ".sky-card li") == older
+  watch_peak(tab)
+  expect tab.texts(css(".highest-notes span")).sorted() == [older, first_peak]
+  expect shown(tab, ".sky-card li") == first_peak
 }
