@@ -249,7 +249,7 @@ dialog::backdrop { background: #02040c55 }
   .sky-cards { inset: auto 0.7rem 3.8rem; width: auto }
 
   /* The horizon is two thirds of the way down the canvas, and has to stay above a full card. */
-  .deck:has(.sky-card) canvas { height: clamp(50%, (100% - 19rem) * 1.5, 100%) }
+  .deck:has(.sky-card) canvas { height: clamp(50%, (100% - 21rem) * 1.5, 100%) }
 }
 
 @media (max-width: 760px), (max-height: 500px) {

@@ -1,7 +1,7 @@
 import json
 import test_tabs { BrowserTab, becomes_true, css, wait }
 import ./rules/islands { Island }
-import ./rules/notebook { Note, Notebook }
+import ./rules/notebook { Note, Notebook, Passage }
 import ./rules/voyage { Voyage }
 import ./sailor { at_sea, embark, keep_as, shown, sketch, tap_sky, tap_star, well_used_notebook }
 
@@ -253,11 +253,24 @@ test "on a small phone, a star's card doesn't cover the star as it rises" {
   expect horizon_y(tab) < tab.bounding_box(css(".sky-card")).y
 }
 
-// Ember's card has both notes, and a name that takes two lines on the narrowest of these.
+// Ember's card has both notes, and a name that takes two lines on the narrowest of these. Notes
+// from the sea are the longest.
 test "on any phone, a full card leaves clear the place where its star rises" {
   set_time_limit(3m)
   var known = well_used_notebook()
   known.add_note(Note { star: 24, passage: :highest, degrees: -20.0, whereabouts: :at(:oruma) })
+  if each("at anchor", "at sea") == "at sea" {
+    for (passage, degrees) in [(Passage.rising, 112.0), (:highest, -20.0)] {
+      known.add_note(Note {
+        star: 24,
+        passage,
+        degrees,
+        whereabouts: :out_of(:skerrin),
+        hours_sailed: 120.0,
+      })
+    }
+  }
+
   known.constellations.rename("the Heron", "the Heron Who Waits for the Tide")
   tab = embark(book: known)
   tab.click("Ember of the Heron Who Waits for the Tide")
