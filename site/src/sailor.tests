@@ -1,6 +1,6 @@
 // Steps that the page tests share.
 import json
-import test_tabs { BrowserTab, css, open_blank_tab, wait }
+import test_tabs { BrowserTab, becomes_true, css, open_blank_tab, wait }
 import ./rules/camera { Camera, Gaze, Point }
 import ./rules/constellations { Constellation, Line }
 import ./rules/islands { Island }
@@ -79,6 +79,17 @@ pub fn sketch(tab: BrowserTab, ids: [StarId]) {
 pub fn keep_as(tab: BrowserTab, name: Str) {
   tab.type(css(".name-form input"), name)
   tab.click("Keep")
+}
+
+// The boat has to be near Kavu, which is at latitude 2 and longitude 27, and heading for it.
+pub fn anchor_off_kavu(tab: BrowserTab) {
+  tab.click("Hoist sail")
+  expect becomes_true(12s, () => tab.is_visible("You have found Kavu"))
+  tab.click("Read its directions")
+}
+
+pub fn erase_everything(tab: BrowserTab) {
+  for order in ["Help", "Start over", "Erase them"] { tab.click(order) }
 }
 
 // Star 4 is the guide from Oruma to Kavu, and star 24 passes over Kavu.
