@@ -23,7 +23,8 @@ pub type Activity = resting | sailing | mooring | watching(Watch)
 pub type Event = anchored(Island) | seen(Note)
 
 // `port` is the island that was last reached. Until the boat `is_clear` of it, its reef is
-// something to sail around and not a landfall.
+// something to sail around and not a landfall. While she's mooring, `earlier_port` is the one
+// that she came from.
 pub type Voyage {
   pub readonly place: Place,
   pub readonly hours: F64,
@@ -32,7 +33,9 @@ pub type Voyage {
   pub readonly activity: Activity = :resting,
   pub readonly hours_sailed: F64 = 0.0,
   is_clear: Bool = false,
+  earlier_port: Island = islands.home,
 }
+  claim every pub method except [advance] { @last_anchored() == old @last_anchored() }
 
 pub Voyage is Json
 
@@ -49,6 +52,10 @@ pub proof fn only_place_and_time_make_the_sky(a: Voyage, b: Voyage) {
 }
 
 pub fn Voyage.is_at_anchor(self) -> Bool { @place == @port.anchorage() }
+
+pub fn Voyage.last_anchored(self) -> Island {
+  if @activity == :mooring { @earlier_port } else { @port }
+}
 
 // An order moves neither the boat nor the clock, and never interrupts a landfall.
 spec fn is_only_an_order(before: Voyage, after: Voyage) -> Bool {
@@ -125,6 +132,10 @@ pub fn Voyage.advance(edit self, seconds: F64) -> Event? {
     island == old @port and identical(@place, island.anchorage())
   }
 
+  // An island is where she last anchored from the end of its landfall to the end of the next.
+  claim @last_anchored()
+    == if result is some(:anchored(island)) { island } else { old @last_anchored() }
+
   // A note is of what she was watching for.
   claim if result is some(:seen(note)) {
     old @activity is :watching(watch) and note.star == watch.star and note.passage == watch.passage
@@ -168,6 +179,7 @@ fn Voyage.sail_one_step(edit self, hours: F64) {
     @place = next
     if distance > 1.5 * reef_radius { @is_clear = true }
   } else if @is_clear {
+    @earlier_port = @port
     @port = island
     @activity = :mooring
   } else {

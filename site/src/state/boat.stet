@@ -24,6 +24,7 @@ pub live sky = @voyage.sky()
 pub live sighting = signs.sighting(@voyage.place)
 pub live is_sailing = @voyage.activity == :sailing
 pub live is_mooring = @voyage.activity == :mooring
+pub live last_anchored = @voyage.last_anchored()
 
 // The sail is down after a reload, and in every tab but the one that's sailing.
 fn at_rest(take earlier: Voyage) -> Voyage {

@@ -19,6 +19,9 @@ live saved = storage.slot("notebook", Notebook {})
 pub live notebook = @saved.value
 pub live compass_stars = @notebook.compass_stars()
 
+// The island where she last anchored always has its page.
+tested claim @notebook.found.has(boat.last_anchored)
+
 // A tab that was frozen missed what the others saved, and would go on showing old names.
 task catch_up {
   run while tab.visible

@@ -1,4 +1,6 @@
+import json
 import test_tabs { BrowserTab, becomes_true, css, wait }
+import ../rules/voyage { Voyage }
 import ../sailor { anchor_off_kavu, at_sea, embark, erase_everything, shown }
 
 with test_tabs
@@ -20,4 +22,31 @@ test "a landfall that couldn't be saved still has its page, until she starts ove
     open.reload()
     expect shown(open, "#found") == "1 of 12 islands"
   }
+}
+
+// Sails from Kavu to the reef of Ilune, which is at latitude 13 and longitude 62, or back to
+// Kavu's.
+fn mooring_from_kavu(latitude: F64, longitude: F64) -> Voyage {
+  var voyage = at_sea(latitude, longitude - 3.0, 20.0, 90.0, port: :kavu)
+  voyage.hoist_sail()
+  while voyage.activity != :mooring { _ = voyage.advance(0.1) }
+  voyage
+}
+
+test "wherever she has got to, her last anchorage has its page, and a landfall under way has none" {
+  set_time_limit(5m)
+  (voyage, later) = each(
+    (Voyage(port: :kavu), "Oruma | Kavu"),
+    (at_sea(-50.0, 0.0, 30.0, 90.0, port: :kavu), "Oruma | Kavu"),
+    (mooring_from_kavu(2.0, 27.0), "Oruma | Kavu"),
+    (mooring_from_kavu(13.0, 62.0), "Oruma | Kavu | Ilune"),
+  )
+
+  tab = embark()
+  tab.set_storage_full(each(false, true))
+  tab.store(:local, "voyage", json.encode(voyage))
+  if each("hears of it", "reloads") == "reloads" { tab.reload() }
+  expect shown(tab, ".islands button") == "Oruma | Kavu"
+  expect becomes_true(8s, () => not tab.is_visible("Rounding the reef"))
+  expect shown(tab, ".islands button") == later
 }
