@@ -44,6 +44,15 @@ pub fn Notebook.add_island(edit self, island: Island) -> Bool {
   true
 }
 
+pub fn Notebook.with_island(self, island: Island) -> Notebook {
+  claim result.found == if @found.has(island) { @found } else { @found + [island] }
+  claim identical(result, Notebook { ..self, found: result.found })
+
+  var added = copy self
+  _ = added.add_island(island)
+  added
+}
+
 pub fn Notebook.has_every_island(self) -> Bool { Island.all.all(island => @found.has(island)) }
 
 pub fn Notebook.add_note(edit self, note: Note) {

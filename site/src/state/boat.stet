@@ -16,6 +16,9 @@ live saved = storage.slot("voyage", Voyage(), on.outside_change: resume())
 pub var voyage = at_rest(@saved.value)
 pub var is_hurrying = false
 
+// How many times this tab has tried to save the voyage.
+pub var save_count = 0
+
 // These two only shape the picture, which eases toward what the voyage says.
 pub var pose = Pose { heading: @voyage.heading, sail: 0.0 }
 pub var drift = vec2(0.0, 0.0)
@@ -46,14 +49,19 @@ task catch_up {
 task hand_over {
   run while not tab.visible
 
-  if @voyage.activity is :sailing | :watching(_) { @saved.set(@voyage) }
+  if @voyage.activity is :sailing | :watching(_) { save() }
+}
+
+fn save() {
+  @saved.set(@voyage)
+  @save_count += 1
 }
 
 fn change(order: fn(edit Voyage)) {
   var next = copy @voyage
   order(edit next)
   @voyage = next
-  @saved.set(next)
+  save()
 }
 
 pub fn advance(seconds: F64) -> Event? {
@@ -63,7 +71,7 @@ pub fn advance(seconds: F64) -> Event? {
   happened = @voyage.advance(pace * seconds)
 
   // Saving every frame would be wasteful, so it's done on the hour, and by `hand_over`.
-  if @voyage.hours.floor() != hour or @voyage.activity != activity { @saved.set(@voyage) }
+  if @voyage.hours.floor() != hour or @voyage.activity != activity { save() }
 
   // Nobody should hurry past the first sign of land.
   if not @is_sailing or (was_open_sea and @sighting is not none) { @is_hurrying = false }

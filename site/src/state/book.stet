@@ -16,7 +16,8 @@ pub table Part   | label: Str {
 
 live saved = storage.slot("notebook", Notebook {})
 
-pub live notebook = @saved.value
+// The voyage is saved apart from the notebook, which may not have kept up with it.
+pub live notebook = @saved.value.with_island(boat.last_anchored)
 pub live compass_stars = @notebook.compass_stars()
 
 // The island where she last anchored always has its page.
@@ -27,6 +28,17 @@ task catch_up {
   run while tab.visible
 
   @saved.read_again()
+}
+
+// Whatever the saved notebook lacks is saved along with the voyage. A tab that only hears of the
+// voyage saves nothing, since it may be about to hear that she has started over.
+task keep_up {
+  run while boat.save_count > 0
+  restart on boat.save_count
+
+  if @saved.has_failed or @saved.value.found != @notebook.found {
+    _ = add_island(boat.last_anchored)
+  }
 }
 
 // Where it's lying open.

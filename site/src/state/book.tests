@@ -1,7 +1,8 @@
 import json
 import test_tabs { BrowserTab, becomes_true, css, wait }
+import ../rules/notebook { Notebook }
 import ../rules/voyage { Voyage }
-import ../sailor { anchor_off_kavu, at_sea, embark, erase_everything, shown }
+import ../sailor { anchor_off_kavu, at_sea, embark, erase_everything, keep_as, shown }
 
 with test_tabs
 
@@ -49,4 +50,36 @@ test "wherever she has got to, her last anchorage has its page, and a landfall u
   expect shown(tab, ".islands button") == "Oruma | Kavu"
   expect becomes_true(8s, () => not tab.is_visible("Rounding the reef"))
   expect shown(tab, ".islands button") == later
+}
+
+test "what couldn't be saved is saved with the next order, and another tab then starts over" {
+  set_time_limit(3m)
+  (first, second) = (embark(voyage: at_sea(2.0, 24.0, 20.0, 90.0)), embark())
+  second.hide()
+  first.set_storage_full(true)
+  anchor_off_kavu(first)
+  first.click(css(".return button"))
+  first.click("Name this star")
+  keep_as(first, "Ember")
+  first.set_storage_full(false)
+  first.click("Turn to port")
+  second.show()
+  expect shown(second, "#found") == "2 of 12 islands" and second.is_visible("Ember")
+  erase_everything(second)
+  for tab in [first, second] {
+    expect shown(tab, "#found") == "1 of 12 islands" and not tab.is_visible("Ember")
+  }
+}
+
+test "a tab that slept while she started over doesn't bring back her last anchorage" {
+  set_time_limit(3m)
+  tab = embark(book: Notebook { found: [:oruma, :kavu] }, voyage: Voyage(port: :kavu))
+  tab.click("Turn to port")
+  tab.hide()
+  tab.store(:local, "voyage", json.encode(Voyage()), is_heard: false)
+  tab.store(:local, "notebook", json.encode(Notebook {}), is_heard: each(false, true))
+  tab.show()
+  tab.click("Turn to port")
+  tab.reload()
+  expect tab.is_visible("At anchor off Oruma") and shown(tab, "#found") == "1 of 12 islands"
 }

@@ -23,16 +23,19 @@ pub fn advance(seconds: F64, is_still: Bool) {
 
   // The voyage waits while she reads, or makes up her mind.
   if @is_help_open or questions.is_open { return }
+  came_from = boat.last_anchored
   match boat.advance(if boat.voyage.activity is :watching(_) { sweep } else { seconds }) {
     some(:seen(note)) => book.add_note(note)
-    some(:anchored(island)) => arrive(island)
+    some(:anchored(island)) => arrive(came_from, island)
     none => {}
   }
 
   eyes.advance(sweep)
 }
 
-fn arrive(island: Island) {
+fn arrive(came_from: Island, island: Island) {
+  // Until now, that page may have been in the notebook only because she last anchored there.
+  _ = book.add_island(came_from)
   is_new = book.add_island(island)
   book.open_page(island)
   if is_new or (island == islands.home and book.notebook.has_every_island()) { @landfall = island }
