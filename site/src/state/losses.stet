@@ -1,0 +1,1 @@
+// Tells the sailor when something that she had saved can't be read.
