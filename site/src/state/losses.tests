@@ -1,8 +1,8 @@
 import json
-import test_tabs { BrowserTab, css, open_blank_tab, wait }
+import test_tabs { BrowserTab, css, in_row, open_blank_tab, wait }
 import ../rules/notebook { Notebook }
 import ../rules/voyage { Voyage }
-import ../sailor { embark, erase_everything, shown, well_used_notebook }
+import ../sailor { embark, erase_everything, keep_as, shown, well_used_notebook }
 
 with test_tabs
 
@@ -53,4 +53,94 @@ test "a first visit shows neither message, and nor does starting over" {
   expect messages(tab).is_empty()
   tab.reload()
   expect messages(tab).is_empty()
+}
+
+fn name_overhead_star(tab: BrowserTab, name: Str) {
+  tab.click(css(".return button"))
+  tab.click("Name this star")
+  keep_as(tab, name)
+}
+
+test "whatever the damage, she's told of it" {
+  set_time_limit(5m)
+  (key, text, message) = each(
+    ("notebook", "", notebook_lost),
+    ("notebook", "null", notebook_lost),
+    ("notebook", json.encode(well_used_notebook()).first_bytes(200), notebook_lost),
+    ("notebook", `{"found": ["atlantis"]}`, notebook_lost),
+    ("notebook", json.encode(well_used_notebook()).replace(":21,", ":24,"), notebook_lost),
+    ("voyage", "", voyage_lost),
+    ("voyage", json.encode(Voyage()).replace(":22,", ":90,"), voyage_lost),
+  )
+
+  expect messages(damaged(key, text: text)) == [message]
+}
+
+test "a message stays in every tab until she dismisses it, and returns only for new damage" {
+  set_time_limit(5m)
+  (key, message) = each(("notebook", notebook_lost), ("voyage", voyage_lost))
+  first = damaged(key)
+  if each("leaves the damage", "saves over it") == "saves over it" {
+    first.click("Turn to port")
+    name_overhead_star(first, "Spark")
+  }
+
+  first.reload()
+  wait(12s)
+  second = embark()
+  for tab in [first, second] { expect messages(tab) == [message] }
+  second.click("Dismiss")
+  for tab in [first, second] { expect messages(tab).is_empty() }
+  first.reload()
+  expect messages(first).is_empty() and first.stored(:local, "{key}.unread") == "torn"
+  first.store(:local, key, "torn", is_heard: false)
+  first.reload()
+  expect messages(first) == [message]
+}
+
+test "with storage full, dismissing a message still lasts, and loses nothing that's unsaved" {
+  set_time_limit(5m)
+  tab = embark()
+  for key in ["notebook", "voyage"] { tab.store(:local, key, "torn", is_heard: false) }
+  if each("told before it filled", "told after") == "told before it filled" { tab.reload() }
+  tab.set_storage_full(true)
+  tab.reload()
+  tab.click("Turn to port")
+  name_overhead_star(tab, "Spark")
+  expect messages(tab) == [notebook_lost, voyage_lost]
+  for message in [notebook_lost, voyage_lost] { tab.click(in_row(message, "Dismiss")) }
+
+  expect shown(tab, "#heading") == "Bow west (265°)" and shown(tab, ".sky-card h3") == "Spark"
+  tab.reload()
+  expect messages(tab).is_empty()
+}
+
+test "a tab that's open as the damage is done has lost nothing, and saves its own copy" {
+  set_time_limit(3m)
+  tab = embark(book: well_used_notebook(), voyage: Voyage(port: :kavu))
+  for key in ["notebook", "voyage"] { tab.store(:local, key, "torn") }
+  expect messages(tab).is_empty()
+  tab.click("Turn to port")
+  tab.reload()
+  expect messages(tab).is_empty() and tab.is_visible("At anchor off Kavu")
+  expect tab.is_visible("Ember of the Heron")
+}
+
+test "dismissing a message in a tab that's behind doesn't erase what another has saved since" {
+  set_time_limit(3m)
+  tab = damaged("notebook")
+  tab.store(:local, "notebook", json.encode(well_used_notebook()), is_heard: false)
+  tab.click("Dismiss")
+  tab.reload()
+  expect messages(tab).is_empty() and tab.is_visible("Ember of the Heron")
+}
+
+test "starting over ends a message, since all that it was about is erased" {
+  set_time_limit(3m)
+  tab = damaged(each("notebook", "voyage"))
+  expect messages(tab).size == 1
+  erase_everything(tab)
+  expect messages(tab).is_empty()
+  tab.reload()
+  expect messages(tab).is_empty() and shown(tab, "#found") == "1 of 12 islands"
 }
