@@ -8,10 +8,13 @@ import ../rules/notebook { Passage }
 import ../rules/signs
 import ../rules/stars { StarId }
 import ../rules/voyage { Activity, Event, Voyage }
+import ./losses
 
 const hurried_pace = 4.0
+const storage_key = "voyage"
 
-live saved = storage.slot("voyage", Voyage(), on.outside_change: resume())
+live saved = storage.slot(storage_key, Voyage(), on.outside_change: resume())
+live loss = losses.notice(@saved, storage_key, "Your voyage couldn't be read, so you're back at Oruma.")
 
 pub var voyage = at_rest(@saved.value)
 pub var is_hurrying = false
@@ -105,4 +108,7 @@ pub fn stop_watching() {
   if @voyage.activity is :watching(_) { rest() }
 }
 
-pub fn start_over() { change(it => it = Voyage()) }
+pub fn start_over() {
+  change(it => it = Voyage())
+  @loss.dismiss()
+}

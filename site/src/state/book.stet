@@ -6,6 +6,7 @@ import ../rules/islands { Island }
 import ../rules/notebook { Note, Notebook }
 import ../rules/stars { StarId }
 import ./boat
+import ./losses
 import ./questions
 
 pub table Part   | label: Str {
@@ -14,7 +15,10 @@ pub table Part   | label: Str {
   notes          | "Star notes"
 }
 
-live saved = storage.slot("notebook", Notebook {})
+const storage_key = "notebook"
+
+live saved = storage.slot(storage_key, Notebook {})
+live loss = losses.notice(@saved, storage_key, "Your notebook couldn't be read, so this is a fresh one.")
 
 // The voyage is saved apart from the notebook, which may not have kept up with it.
 pub live notebook = @saved.value.with_island(boat.last_anchored)
@@ -80,5 +84,6 @@ pub action forget(name: Name) {
 
 pub fn start_over() {
   @saved.set(Notebook {})
+  @loss.dismiss()
   open_page(islands.home)
 }

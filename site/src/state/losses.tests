@@ -1,5 +1,5 @@
 import json
-import test_tabs { BrowserTab, css, in_row, open_blank_tab, wait }
+import test_tabs { BrowserTab, css, open_blank_tab, wait }
 import ../rules/notebook { Notebook }
 import ../rules/voyage { Voyage }
 import ../sailor { embark, erase_everything, keep_as, shown, well_used_notebook }
@@ -108,8 +108,9 @@ test "with storage full, dismissing a message still lasts, and loses nothing tha
   tab.click("Turn to port")
   name_overhead_star(tab, "Spark")
   expect messages(tab) == [notebook_lost, voyage_lost]
-  for message in [notebook_lost, voyage_lost] { tab.click(in_row(message, "Dismiss")) }
-
+  tab.click(css(".toast:first-of-type button", text: "OK"))
+  expect messages(tab).size == 1
+  tab.click("OK")
   expect shown(tab, "#heading") == "Bow west (265°)" and shown(tab, ".sky-card h3") == "Spark"
   tab.reload()
   expect messages(tab).is_empty()
