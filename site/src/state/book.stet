@@ -18,7 +18,9 @@ pub table Part   | label: Str {
 const storage_key = "notebook"
 
 live saved = storage.slot(storage_key, Notebook {})
-live loss = losses.notice(@saved, storage_key, "Your notebook couldn't be read, so this is a fresh one.")
+
+live loss =
+  losses.notice(@saved, storage_key, "Your notebook couldn't be read, so this is a fresh one.")
 
 // The voyage is saved apart from the notebook, which may not have kept up with it.
 pub live notebook = @saved.value.with_island(boat.last_anchored)
@@ -34,10 +36,9 @@ task catch_up {
   @saved.read_again()
 }
 
-// Whatever the saved notebook lacks is saved along with the voyage. A tab that only hears of the
-// voyage saves nothing, since it may be about to hear that she has started over.
+// Whatever the saved notebook lacks is saved as the page opens, and along with the voyage. A tab
+// that only hears of the voyage saves nothing, since it may not have heard of the notebook yet.
 task keep_up {
-  run while boat.save_count > 0
   restart on boat.save_count
 
   if @saved.has_failed or @saved.value.found != @notebook.found {

@@ -122,9 +122,10 @@ test "a tab that's open as the damage is done has lost nothing, and saves its ow
   for key in ["notebook", "voyage"] { tab.store(:local, key, "torn") }
   expect messages(tab).is_empty()
   tab.click("Turn to port")
+  name_overhead_star(tab, "Spark")
   tab.reload()
   expect messages(tab).is_empty() and tab.is_visible("At anchor off Kavu")
-  expect tab.is_visible("Ember of the Heron")
+  expect tab.is_visible("Spark of the Heron")
 }
 
 test "dismissing a message in a tab that's behind doesn't erase what another has saved since" {
@@ -144,4 +145,13 @@ test "starting over ends a message, since all that it was about is erased" {
   expect messages(tab).is_empty()
   tab.reload()
   expect messages(tab).is_empty() and shown(tab, "#found") == "1 of 12 islands"
+}
+
+test "a page that she has been shown stays, even if the voyage that earned it is lost next" {
+  set_time_limit(3m)
+  tab = damaged("notebook")
+  tab.store(:local, "voyage", "torn")
+  tab.reload()
+  expect messages(tab) == [notebook_lost, voyage_lost] and tab.is_visible("At anchor off Oruma")
+  expect shown(tab, ".islands button") == "Oruma | Kavu"
 }
