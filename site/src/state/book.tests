@@ -1,8 +1,11 @@
 import json
 import test_tabs { BrowserTab, becomes_true, css, wait }
-import ../rules/notebook { Notebook }
+import ../rules/constellations { Constellation, Line }
+import ../rules/notebook { Note, Notebook }
 import ../rules/voyage { Voyage }
-import ../sailor { anchor_off_kavu, at_sea, embark, erase_everything, keep_as, shown }
+import ../sailor {
+  anchor_off_kavu, at_sea, embark, erase_everything, keep_as, shown, sketch, well_used_notebook,
+}
 
 with test_tabs
 
@@ -82,4 +85,107 @@ test "a tab that slept while she started over doesn't bring back her last anchor
   tab.click("Turn to port")
   tab.reload()
   expect tab.is_visible("At anchor off Oruma") and shown(tab, "#found") == "1 of 12 islands"
+}
+
+// Every part has something in it, and there's a note of each kind.
+fn full_notebook() -> Notebook {
+  var known = Notebook { ..well_used_notebook(), found: [:oruma, :tessil] }
+  known.name_star(21, "Knot")
+  older = Note { star: 24, passage: :highest, degrees: -13.2, whereabouts: :out_of(:oruma) }
+  known.notes += [older, Note { ..older, passage: :rising, degrees: 88.2, hours_sailed: 3.0 }]
+  known
+}
+
+fn saved_notebook(tab: BrowserTab) -> Notebook {
+  json.decode<Notebook>(tab.stored(:local, "notebook") else "")
+}
+
+test "finding an island adds its page, and leaves all the rest" {
+  set_time_limit(3m)
+  tab = embark(book: full_notebook(), voyage: at_sea(2.0, 24.0, 20.0, 90.0))
+  anchor_off_kavu(tab)
+  for _ in 0..2 {
+    expect saved_notebook(tab) == Notebook { ..full_notebook(), found: [:oruma, :tessil, :kavu] }
+    expect shown(tab, ".return button") == "Ember of the Heron"
+    tab.click("Star notes")
+    expect tab.count(css(".notebook li")) == 5
+    tab.reload()
+  }
+}
+
+test "keeping, renaming and forgetting constellations leaves her notes, names and islands" {
+  set_time_limit(3m)
+  var known = full_notebook()
+  tab = embark(book: known)
+  sketch(tab, [79, 56])
+  keep_as(tab, "the Eel")
+  known.constellations.add(Constellation { name: "the Eel", lines: [Line { from: 79, to: 56 }] })
+  expect saved_notebook(tab) == known
+  for order in ["Constellations", "Rename the Net"] { tab.click(order) }
+  keep_as(tab, "the Snare")
+  known.constellations.rename("the Net", "the Snare")
+  expect saved_notebook(tab) == known
+  for order in ["Forget the Heron", "Forget it"] { tab.click(order) }
+  known.constellations.forget("the Heron")
+  expect saved_notebook(tab) == known
+}
+
+test "naming and watching a star change just its name and add just its note" {
+  set_time_limit(3m)
+  var known = full_notebook()
+  tab = embark(book: known)
+  tab.set_reduced_motion(true)
+  for order in ["Ember of the Heron", "Name this star"] { tab.click(order) }
+  keep_as(tab, "Spark")
+  known.given_names[24] = "Spark"
+  expect saved_notebook(tab) == known
+  for order in ["Name this star", "Remove name"] { tab.click(order) }
+  known.given_names.swap_remove(24)
+  expect saved_notebook(tab) == known
+  tab.click("Watch it peak")
+  wait(500ms)
+  expect tab.is_visible("Passed 20° south of overhead at Oruma.")
+  noted = saved_notebook(tab)
+  expect Notebook { ..noted, notes: noted.notes[..noted.notes.size - 1] } == known
+}
+
+test "no order to the boat, no abandoned sketch and no refusal changes her notebook" {
+  set_time_limit(3m)
+  tab = embark(book: full_notebook())
+  sketch(tab, [79, 56])
+  for order in [
+    "Cancel", "Throw it away",
+    "Ember of the Heron", "Steer for its rising", "Ember of the Heron", "Put it astern",
+    "Turn to port", "Turn to starboard", "Steer where I look", "Hoist sail", "Hurry",
+    "Lower sail", "Lost? Turn back to Oruma", "Turn back",
+    "Constellations", "Forget the Net", "Cancel", "Help", "Start over", "Cancel",
+  ] {
+    tab.click(order)
+    wait(500ms)
+    expect (order, saved_notebook(tab)) == (order, full_notebook())
+  }
+}
+
+test "a notebook and a voyage from before notes gave their hours open with all that they had" {
+  set_time_limit(3m)
+  tab = embark()
+  older_notebook = """
+    \{"constellations":\{"all":[\{"name":"the Heron","lines":[\{"from":4,"to":24}]}]},
+    "given_names":[[24,"Ember"]],"found":["oruma","kavu"],"notes":[
+    \{"star":4,"passage":"rising","degrees":126.5,"whereabouts":\{"at":"oruma"}},
+    \{"star":24,"passage":"rising","degrees":88.1,"whereabouts":\{"out_of":"kavu"}}]}
+    """
+  older_voyage = """
+    \{"place":\{"latitude":-50,"longitude":0},"hours":30,"heading":95,"port":"kavu",
+    "activity":"sailing","hours_sailed":7.2,"is_clear":true}
+    """
+  tab.store(:local, "notebook", older_notebook)
+  tab.store(:local, "voyage", older_voyage)
+  tab.reload()
+  expect shown(tab, ".situation p") == "Day 2, afternoon · Bow east (95°) · 7 hours sailed"
+  expect shown(tab, ".islands button") == "Oruma | Kavu" and shown(tab, ".toast") == ""
+  tab.click("Star notes")
+  expect shown(tab, ".rising-notes button") == "Ember of the Heron | the first star of the Heron"
+  expect shown(tab, ".rising-notes span")
+    == "Rose east (88°) at sea out of Kavu. | Rose southeast (127°) at Oruma."
 }

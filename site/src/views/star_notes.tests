@@ -52,3 +52,17 @@ test "an older notebook's note from the sea keeps its wording, and a new one doe
   expect tab.texts(css(".highest-notes span")).sorted() == [older, first_peak]
   expect shown(tab, ".sky-card li") == first_peak
 }
+
+test "turning back keeps the notes that were made at sea" {
+  set_time_limit(3m)
+  tab = under_ember()
+  watch_peak(tab)
+  sail_three_hours(tab)
+  watch_peak(tab)
+  for order in ["Lost? Turn back to Oruma", "Turn back"] { tab.click(order) }
+  expect tab.is_visible("At anchor off Oruma")
+  expect tab.texts(css(".highest-notes span")) == [second_peak, first_peak]
+  tab.reload()
+  tab.click("Star notes")
+  expect tab.texts(css(".highest-notes span")) == [second_peak, first_peak]
+}
