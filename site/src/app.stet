@@ -10,6 +10,7 @@ import ./state/boat
 import ./state/book
 import ./state/eyes
 import ./state/keys
+import ./state/losses
 import ./state/orders
 import ./state/pencil
 import ./state/questions
@@ -33,6 +34,13 @@ claim before boat.start_over() { dialog.confirm returned true }
 claim before pencil.discard() { dialog.confirm returned true }
 claim before Voyage.turn_back(_) { dialog.confirm returned true }
 claim before Constellations.forget(_, _) { dialog.confirm returned true }
+
+// Only these change what's saved. book.tests checks what each leaves alone in the notebook.
+claim never uses Storage.set except [
+  book.add_island, book.add_note, book.name_star, book.add_constellation, book.rename, book.forget,
+  book.start_over, boat.save, losses.set_mark, losses.clear_damage,
+  pencil.begin, pencil.tap, pencil.undo, pencil.cancel, pencil.discard, pencil.keep,
+]
 
 view Page() {
   <div class="app dark" on.keydown={keys.press(event)}>

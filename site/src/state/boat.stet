@@ -14,7 +14,9 @@ const hurried_pace = 4.0
 const storage_key = "voyage"
 
 live saved = storage.slot(storage_key, Voyage(), on.outside_change: resume())
-live loss = losses.notice(@saved, storage_key, "Your voyage couldn't be read, so you're back at Oruma.")
+
+live loss =
+  losses.notice(@saved, storage_key, "Your voyage couldn't be read, so you're back at Oruma.")
 
 pub var voyage = at_rest(@saved.value)
 pub var is_hurrying = false

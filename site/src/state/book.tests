@@ -133,7 +133,10 @@ test "keeping, renaming and forgetting constellations leaves her notes, names an
 test "naming and watching a star change just its name and add just its note" {
   set_time_limit(3m)
   var known = full_notebook()
-  tab = embark(book: known)
+  (voyage, waters) =
+    each((Voyage(), "at Oruma"), (at_sea(22.0, 10.0, 10.0, 180.0), "at sea, 0 hours out of Oruma"))
+
+  tab = embark(book: known, voyage: voyage)
   tab.set_reduced_motion(true)
   for order in ["Ember of the Heron", "Name this star"] { tab.click(order) }
   keep_as(tab, "Spark")
@@ -144,7 +147,7 @@ test "naming and watching a star change just its name and add just its note" {
   expect saved_notebook(tab) == known
   tab.click("Watch it peak")
   wait(500ms)
-  expect tab.is_visible("Passed 20° south of overhead at Oruma.")
+  expect tab.is_visible("Passed 20° south of overhead {waters}.")
   noted = saved_notebook(tab)
   expect Notebook { ..noted, notes: noted.notes[..noted.notes.size - 1] } == known
 }

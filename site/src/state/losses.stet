@@ -7,13 +7,8 @@ import widgets/toasts
 pub helper notice<T: Json + Copy + Owned>(saved: storage.slot<T>, key: Str, message: Str) {
   // A tab that had read the value before it was damaged still has it, and has lost nothing.
   live is_lost = saved.is_unreadable and saved.found is none
-
-  // The next save replaces the damaged text, so a mark has to say that she's still to be told.
-  live mark = "{key}.lost"
-  var is_due = @is_lost or is_marked()
-  live other_tabs = storage.watch(@mark, on.outside_change: @is_due = is_marked())
-
-  fn is_marked() -> Bool { Storage.get(:local, @mark) is not none }
+  var is_due = @is_lost or is_marked(key)
+  live other_tabs = storage.watch(mark_for(key), on.outside_change: @is_due = is_marked(key))
 
   task find_loss {
     run while @is_lost
@@ -24,7 +19,7 @@ pub helper notice<T: Json + Copy + Owned>(saved: storage.slot<T>, key: Str, mess
   task tell {
     run while @is_due
 
-    _ = Storage.set(:local, @mark, "yes")
+    set_mark(key, true)
     _ = await toasts.show_with_button(message, "OK", kind: :warning, duration: 0s)
     dismiss()
   }
@@ -32,13 +27,27 @@ pub helper notice<T: Json + Copy + Owned>(saved: storage.slot<T>, key: Str, mess
   // The mark and the damage are both removed, which works even when storage is full.
   pub fn dismiss() {
     @is_due = false
-    _ = Storage.set(:local, @mark, none)
-    text = Storage.get(:local, key) else return
-    if json.try_decode<T>(text) is not none { return }
-
-    // This is where the slot itself puts text that it couldn't read.
-    _ = Storage.set(:local, "{key}.unread", text)
-    _ = Storage.set(:local, key, none)
-    saved.set(saved.value)
+    set_mark(key, false)
+    clear_damage(saved, key)
   }
+}
+
+// The next save replaces the damaged text, so a mark has to say that she's still to be told.
+fn mark_for(key: Str) -> Text { "{key}.lost" }
+
+fn is_marked(key: Str) -> Bool { Storage.get(:local, mark_for(key)) is not none }
+
+fn set_mark(key: Str, is_set: Bool) {
+  _ = Storage.set(:local, mark_for(key), if is_set { "yes" } else { none })
+}
+
+// This reads the text afresh, since another tab may have saved over the damage.
+fn clear_damage<T: Json + Copy + Owned>(saved: storage.slot<T>, key: Str) {
+  text = Storage.get(:local, key) else return
+  if json.try_decode<T>(text) is not none { return }
+
+  // This is where the slot itself puts text that it couldn't read.
+  _ = Storage.set(:local, "{key}.unread", text)
+  _ = Storage.set(:local, key, none)
+  saved.set(saved.value)
 }

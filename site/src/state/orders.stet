@@ -89,6 +89,8 @@ pub fn steer_to_starboard() { steer(boat.voyage.heading + 5.0) }
 pub action turn_back() {
   skip if running
 
+  claim never uses Storage.set except [boat.turn_back]
+
   question = "Turn back to {boat.voyage.port.title}?"
   detail = "You'll retrace your wake, and keep all that you've noted."
   if await questions.ask(question, detail, "Turn back") {
