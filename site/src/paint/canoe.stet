@@ -13,6 +13,7 @@ pub data Pose { heading: F64, sail: F64 }
 data Canoe { brush: Brush, pose: Pose }
 
 const half_length = 6.0
+const stern = -4.0
 const lantern = vec3(-0.42, 3.9, 1.28)
 const lamplight = rgb(255.0, 176.0, 92.0)
 
@@ -20,6 +21,7 @@ pub fn paint_canoe(brush: Brush, pose: Pose) {
   canoe = Canoe { brush, pose }
   canoe.paint_outrigger()
   canoe.paint_hull()
+  canoe.paint_paddle()
   canoe.paint_sail()
   canoe.paint_lantern()
 }
@@ -66,11 +68,13 @@ fn deck_at(side: F64, y: F64) -> Vec3<F64> {
   vec3(side * (0.03 + 0.85 * (1.0 - along.pow(2.4))), y, 0.65 + 0.55 * along.pow(5.0))
 }
 
+// The bow comes to a point, but the stern is cut off square, so that it can't be taken for one.
 fn Canoe.paint_hull(self) {
-  for end in [-1.0, 1.0] {
-    stem = deck_at(0.0, end * half_length)
-    @pole(stem, stem + vec3(0.0, end * 0.15, 0.32), 0.08, shade: 1.3)
-    for step in reverse 0..15 {
+  stem = deck_at(0.0, half_length)
+  @pole(stem, stem + vec3(0.0, 0.15, 0.32), 0.08, shade: 1.3)
+  @pole(deck_at(-1.0, stern), deck_at(1.0, stern), 0.16, shade: 1.3)
+  for (end, steps) in [(-1.0, 10), (1.0, 15)] {
+    for step in reverse 0..steps {
       (near, far) = (end * 0.4 * F64(step), end * 0.4 * F64(step + 1))
       for (left, right, shade) in [(-1.0, -0.35, 0.7), (-0.35, 0.35, 0.85), (0.35, 1.0, 0.62)] {
         @plank(
@@ -88,6 +92,23 @@ fn Canoe.paint_hull(self) {
       }
     }
   }
+}
+
+// The steering paddle slants over the stern's port corner. It's all below her eyes, so it hides no
+// rising star.
+fn Canoe.paint_paddle(self) {
+  (grip, tip) = (vec3(0.6, -3.3, 1.7), vec3(-2.7, -5.9, 0.1))
+  neck = grip.mix(tip, 0.5)
+  blade = [(0.0, 0.04), (0.15, 0.14), (0.4, 0.23), (0.7, 0.26), (0.9, 0.19), (1.0, 0.07)]
+  for (side, shade) in [(1.0, 2.4), (-1.0, 2.0)] {
+    edge = blade.map(((along, width)) => neck.mix(tip, along) + vec3(0.0, 0.0, side * width))
+    @plank([neck] + edge + [tip], shade)
+  }
+
+  rest = grip.mix(tip, 0.27)
+  @pole(vec3(rest.x, rest.y, 0.72), rest + vec3(0.0, 0.0, 0.14), 0.09, shade: 1.3)
+  @pole(grip, neck, 0.07, shade: 2.0)
+  @pole(grip - vec3(0.0, 0.0, 0.13), grip + vec3(0.0, 0.0, 0.13), 0.06, shade: 2.0)
 }
 
 fn Canoe.paint_outrigger(self) {
