@@ -22,10 +22,13 @@ test "ice spreads over the water toward the pole as she nears it, and never into
     (edge, 12, 12),
     (Fix { ..edge, latitude: 65.5 * pole }, 12, 0),
     (Fix { ..edge, latitude: 63.0 * pole }, 0, 0),
-    (Fix { ..edge, heading: 180.0 - poleward }, 0, 0),
   ] {
     hold_still(tab, fix)
     expect (fix, [0.2, -0.4, -1.5].map(altitude => ice_at(tab, fix, altitude)))
       == (fix, [0, far, near])
   }
+
+  // Her eyes don't follow a bow that's turned from outside, so looking back takes another tab.
+  back = Fix { ..edge, heading: 180.0 - poleward }
+  expect ice_at(still_view(back), back, -0.4) == 0
 }

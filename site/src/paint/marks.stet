@@ -10,10 +10,12 @@ import ../rules/stars { StarId }
 import ../rules/words
 import ./brush { Brush }
 import ./heavens
+import ./ice
 import ./labels
 
 const typeface = `"Iowan Old Style", "Palatino Linotype", Palatino, Georgia, serif`
 const gold = "rgb(240 205 132 / 0.9)"
+const deep_water = "rgb(7 24 44)"
 const mist = "rgb(190 210 240 / 0.55)"
 
 fn direction_of(brush: Brush, id: StarId) -> Direction { brush.sky.direction_of(stars.star(id)) }
@@ -25,6 +27,14 @@ fn label(brush: Brush, text: Str, at: Point, lower: F64, color: Str, size: Int =
   brush.pen.text_align = :center
   brush.pen.fill_style = color
   brush.pen.fill_text(text, at.x, at.y + lower)
+}
+
+fn outline(brush: Brush, text: Str, at: Point, lower: F64) {
+  set_font(brush, 14)
+  brush.pen.text_align = :center
+  brush.pen.stroke_style = deep_water
+  brush.pen.line_width = 5
+  brush.pen.stroke_text(text, at.x, at.y + lower)
 }
 
 fn ring(brush: Brush, direction: Direction, radius: F64, color: Str) {
@@ -57,8 +67,11 @@ pub fn paint_chosen(brush: Brush, id: StarId) {
 
 // Marks where each star that she has seen rise comes up at this latitude.
 pub fn paint_compass(brush: Brush, book: Notebook, latitude: Latitude) {
+  // Pale words and marks would be lost on the ice, so there they have a dark outline.
+  is_outlined = ice.is_in_sight(latitude)
   for quarter in [0.0, 90.0, 180.0, 270.0] {
     if brush.camera.on_screen(toward(quarter, 0.0)) is some(at) {
+      if is_outlined { outline(brush, words.compass(quarter), at, 24.0) }
       label(brush, words.compass(quarter), at, 24.0, mist)
     }
   }
@@ -66,6 +79,7 @@ pub fn paint_compass(brush: Brush, book: Notebook, latitude: Latitude) {
   for id in book.compass_stars() {
     bearing = sky.rising_bearing(stars.star(id), latitude) else continue
     pointer = [toward(bearing, -0.3), toward(bearing - 0.6, -1.5), toward(bearing + 0.6, -1.5)]
+    if is_outlined { brush.line(pointer + [pointer[0]], deep_water, 2.5) }
     brush.shape(pointer, heavens.color_of(stars.star(id).tint).css())
   }
 }

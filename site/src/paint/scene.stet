@@ -9,6 +9,7 @@ import ../rules/stars { StarId }
 import ./brush { Brush }
 import ./canoe { Pose }
 import ./heavens
+import ./ice
 import ./land
 import ./marks
 import ./sea
@@ -40,6 +41,7 @@ pub fn Scene.paint(self, brush: Brush, book: Notebook) {
   sea.paint_water(brush)
   sea.paint_ripples(brush, @drift)
   sea.paint_reflections(brush)
+  ice.paint_ice(brush, @latitude, @drift)
   canoe.paint_canoe(brush, @pose)
   marks.paint_compass(brush, book, @latitude)
 }

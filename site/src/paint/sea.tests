@@ -21,11 +21,12 @@ test "a low star's path on the water lies beneath it" with test_tabs {
 }
 
 // At noon the sun is low in the south from the far north, and in the north from the far south.
+// Any farther south, she would be looking at ice.
 test "the sun's path on the water lies beneath it" with test_tabs {
   set_time_limit(3m)
   northern = Fix { latitude: 69.0, longitude: 10.0, hours: 0.0, heading: 200.0 }
   tab = still_view(northern)
   lit = gleam(tab, northern, 180.0)
-  hold_still(tab, Fix { ..northern, latitude: -69.0 })
+  hold_still(tab, Fix { ..northern, latitude: -63.0 })
   expect gleam(tab, northern, 180.0) < lit - 15
 }
