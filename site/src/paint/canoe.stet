@@ -13,7 +13,6 @@ pub data Pose { heading: F64, sail: F64 }
 data Canoe { brush: Brush, pose: Pose }
 
 const half_length = 6.0
-const stern = -4.0
 const lantern = vec3(-0.42, 3.9, 1.28)
 const lamplight = rgb(255.0, 176.0, 92.0)
 
@@ -72,8 +71,10 @@ fn deck_at(side: F64, y: F64) -> Vec3<F64> {
 fn Canoe.paint_hull(self) {
   stem = deck_at(0.0, half_length)
   @pole(stem, stem + vec3(0.0, 0.15, 0.32), 0.08, shade: 1.3)
+  stern_steps = 10
+  stern = -0.4 * F64(stern_steps)
   @pole(deck_at(-1.0, stern), deck_at(1.0, stern), 0.16, shade: 1.3)
-  for (end, steps) in [(-1.0, 10), (1.0, 15)] {
+  for (end, steps) in [(-1.0, stern_steps), (1.0, 15)] {
     for step in reverse 0..steps {
       (near, far) = (end * 0.4 * F64(step), end * 0.4 * F64(step + 1))
       for (left, right, shade) in [(-1.0, -0.35, 0.7), (-0.35, 0.35, 0.85), (0.35, 1.0, 0.62)] {
