@@ -53,7 +53,7 @@ test "a reload finds the boat where it was, with its sail down" {
   expect shown(tab, "#sailed") == "4 hours sailed"
   tab.reload()
   expect tab.is_visible("Resting at sea") and shown(tab, "#sailed") == "4 hours sailed"
-  expect shown(tab, "#heading") == "Bow east (90°)" and shown(tab, "#date") == "Day 2, night"
+  expect shown(tab, "#heading") == "Bow east (90°)" and shown(tab, "#date") == "Night"
 }
 
 test "two tabs share one boat and one notebook" {
@@ -110,7 +110,7 @@ test "the voyage waits for the help, and starting over erases everything" {
   tab.click("Start over")
   tab.click("Erase them")
   tab.reload()
-  expect shown(tab, "#found") == "1 of 12 islands" and shown(tab, "#date") == "Day 1, dusk"
+  expect shown(tab, "#found") == "1 of 12 islands" and shown(tab, "#date") == "Dusk"
   expect shown(tab, ".coach").starts_with("Drag to look around.")
   expect tab.is_visible("a brilliant white star")
 }
@@ -179,7 +179,8 @@ test "a tab that slept through a voyage and a rename wakes to both" {
   tab.store(:local, "voyage", json.encode(at_sea(-50.0, 0.0, 60.0, 90.0)), is_heard: false)
   tab.show()
   tab.click("Turn to port")
-  expect shown(tab, "#heading") == "Bow east (85°)" and shown(tab, "#date") == "Day 3, night"
+  expect shown(tab, "#heading") == "Bow east (85°)" and shown(tab, "#date") == "Night"
+  expect json.decode<Voyage>(tab.stored(:local, "voyage") else "").hours.is_near(60.0, 0.1)
   expect tab.is_visible("Ember of the Eel")
 }
 

@@ -36,16 +36,12 @@ pub fn from_the_bow(heading: F64, toward: F64) -> Text {
 pub fn time_of_day(now: Sky) -> Str {
   height = sky.altitude_of(now.sun())
   is_climbing = now.sun().x > 0.0
-  if height < -18.0 { return "night" }
+  if height < -18.0 { return "Night" }
   if height < 4.0 {
-    return if is_climbing { "dawn" } else { "dusk" }
+    return if is_climbing { "Dawn" } else { "Dusk" }
   }
 
-  if is_climbing { "morning" } else { "afternoon" }
-}
-
-pub fn date(voyage: Voyage) -> Text {
-  "Day {whole((voyage.hours / 24.0).floor() + 1.0)}, {time_of_day(voyage.sky())}"
+  if is_climbing { "Morning" } else { "Afternoon" }
 }
 
 pub fn situation(voyage: Voyage) -> Text {

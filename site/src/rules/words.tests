@@ -25,14 +25,13 @@ test "a note at sea rounds its hours as the helm does" {
 }
 
 test "the first day runs from dusk through the night to the afternoon" {
-  dates = [7.1, 13.0, 18.0, 22.0, 27.0].map(hours => date(Voyage(hours: hours)))
-  expect dates
-    == ["Day 1, dusk", "Day 1, night", "Day 1, dawn", "Day 1, morning", "Day 2, afternoon"]
+  times = [7.1, 13.0, 18.0, 22.0, 27.0].map(hours => "{time_of_day(Voyage(hours: hours).sky())}")
+  expect times == ["Dusk", "Night", "Dawn", "Morning", "Afternoon"]
 }
 
 test "the time of day is the boat's own" {
-  dates = [Island.oruma, :senna, :nahari, :ashai].map(port => date(Voyage(port: port, hours: 2.0)))
-  expect dates == ["Day 1, afternoon", "Day 1, night", "Day 1, night", "Day 1, morning"]
+  skies = [Island.oruma, :senna, :nahari, :ashai].map(port => Voyage(port: port, hours: 2.0).sky())
+  expect skies.map(now => "{time_of_day(now)}") == ["Afternoon", "Night", "Night", "Morning"]
 }
 
 // On the equator, a star over it goes straight up from the east, at 15 degrees an hour.

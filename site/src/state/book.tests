@@ -185,7 +185,7 @@ test "a notebook and a voyage from before notes gave their hours open with all t
   tab.store(:local, "notebook", older_notebook)
   tab.store(:local, "voyage", older_voyage)
   tab.reload()
-  expect shown(tab, ".situation p") == "Day 2, afternoon · Bow east (95°) · 7 hours sailed"
+  expect shown(tab, ".situation p") == "Afternoon · Bow east (95°) · 7 hours sailed"
   expect shown(tab, ".islands button") == "Oruma | Kavu" and shown(tab, ".toast") == ""
   tab.click("Star notes")
   expect shown(tab, ".rising-notes button") == "Ember of the Heron | the first star of the Heron"

@@ -12,7 +12,7 @@ pub view Situation() {
   <header class="situation">
     <h2>{words.situation(boat.voyage)}</h2>
     <p>
-      <span id="date">{words.date(boat.voyage)}</span>
+      <span id="date">{words.time_of_day(boat.sky)}</span>
       " · "
       <span id="heading">"Bow {words.bearing(boat.voyage.heading)}"</span>
       if not boat.voyage.is_at_anchor() {

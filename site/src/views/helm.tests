@@ -8,7 +8,7 @@ with test_tabs
 test "the helm turns the bow, and looking around doesn't" {
   set_time_limit(3m)
   tab = embark()
-  expect shown(tab, "#heading") == "Bow west (270°)"
+  expect shown(tab, ".situation p") == "Dusk · Bow west (270°)"
   tab.click("Turn to port")
   expect shown(tab, "#heading") == "Bow west (265°)"
   tab.click("Turn to starboard")
