@@ -11,7 +11,7 @@ test "the directions lead to Kavu, which earns a page with the way back" {
   set_time_limit(5m)
   tab = embark()
   expect tab.texts(css(".leg h3")) == ["To a rumored island", "To a rumored island"]
-  tab.click("a brilliant white star")
+  tab.click("the brilliant white star")
   expect shown(tab, "#standing") == "Below the horizon" and tab.is_disabled("Join to others")
   tab.click("Watch it rise")
   expect becomes_true(8s, () => tab.is_visible("Steer for its rising"))
@@ -112,14 +112,14 @@ test "the voyage waits for the help, and starting over erases everything" {
   tab.reload()
   expect shown(tab, "#found") == "1 of 12 islands" and shown(tab, "#date") == "Dusk"
   expect shown(tab, ".coach").starts_with("Drag to look around.")
-  expect tab.is_visible("a brilliant white star")
+  expect tab.is_visible("the brilliant white star")
 }
 
 test "the helm fits a phone, and a star's card takes the notebook's place" {
   set_time_limit(3m)
   tab = embark()
   tab.resize(360, 740)
-  tab.click("a brilliant white star")
+  tab.click("the brilliant white star")
   hoist = tab.bounding_box("Hoist sail")
   expect hoist.x + hoist.width <= 360.0 and not hoist.overlaps(tab.bounding_box(css(".sky-card")))
   expect not tab.is_visible("Directions")
@@ -247,7 +247,7 @@ test "on a small phone, a star's card doesn't cover the star as it rises" {
   tab = embark()
   tab.resize(360, 640)
   tab.set_reduced_motion(true)
-  tab.click("a brilliant white star")
+  tab.click("the brilliant white star")
   tab.click("Watch it rise")
   wait(500ms)
   expect shown(tab, "#standing") == "Rising in the southeast"

@@ -16,7 +16,7 @@ test "watching her first star rise, she sees a square stern and a paddle, which 
   set_time_limit(3m)
   tab = embark()
   tab.set_reduced_motion(true)
-  for order in ["a brilliant white star", "Watch it rise"] { tab.click(order) }
+  for order in ["the brilliant white star", "Watch it rise"] { tab.click(order) }
   wait(1s)
   expect shown(tab, "#heading") == "Bow west (270°)"
   fix = Fix { latitude: 22.0, longitude: 1.6, hours: 8.8, heading: 126.6 }

@@ -143,17 +143,20 @@ table ordinal_ending(tens: Int, ones: Int) -> Str {
   _ | _ => "th"
 }
 
+// The bright stars of each color take these in turn, from the brightest down. A sailor learns them
+// by heart, so a test pins them.
+const epithets = [
+  "blazing", "dazzling", "brilliant", "fierce", "proud", "bold", "keen", "clear",
+  "steady", "lively", "merry", "watchful", "faithful", "patient", "solemn", "calm",
+  "gentle", "quiet", "mild", "soft", "kindly", "humble", "modest", "shy",
+  "sleepy", "wistful", "secret", "small", "frail", "timid", "weary",
+]
+
 pub fn description(id: StarId) -> Text {
   star = stars.star(id)
-  brightness = if star.magnitude <= 50 {
-    "brilliant"
-  } else if star.is_bright() {
-    "bright"
-  } else {
-    "faint"
-  }
-
-  "a {brightness} {star.tint.name} star"
+  if not star.is_bright() { return "a faint {star.tint.name} star" }
+  brighter = stars.catalog[..id].count(other => other.tint == star.tint)
+  "the {epithets[brighter]} {star.tint.name} star"
 }
 
 pub proof fn renaming_reaches_every_star(

@@ -25,7 +25,7 @@ test "renaming a constellation changes its name everywhere, and keeps its stars"
   expect tab.texts(css(".rising-notes span"))[1] == "Rose east (88°) at Oruma."
   tab.click("Directions")
   directions =
-    "a bright gold star | a bright white star | the first star of the Eel | Ember of the Eel"
+    "the blazing gold star | the faithful white star | the first star of the Eel | Ember of the Eel"
   expect shown(tab, ".leg button") == directions
   tab.reload()
   expect shown(tab, ".leg button") == directions
@@ -41,7 +41,7 @@ test "forgetting a constellation asks first, and leaves its stars their own name
   tab.click("Forget it")
   expect shown(tab, ".constellation h3") == "the Net"
   tab.click("Directions")
-  expect shown(tab, ".leg button").ends_with("a brilliant white star | Ember")
+  expect shown(tab, ".leg button").ends_with("the brilliant white star | Ember")
 }
 
 test "two tabs that rename at once can't take the same name, and no star changes hands" {

@@ -46,13 +46,13 @@ test "the helm names the brightest noted star that rises ahead or astern in the 
   set_time_limit(3m)
   tab = embark(book: with_risings([79, 21]))
   for (latitude, heading, expected) in [
-    (22.0, 59.0, "Ahead rises a bright white star"),
+    (22.0, 59.0, "Ahead rises the lively white star"),
     (50.0, 59.0, ""),
     (50.0, 46.5, ""),
-    (50.0, 46.0, "Ahead rises a bright white star"),
-    (50.0, 41.0, "Ahead rises a bright white star"),
-    (50.0, 39.0, "Ahead rises a bright amber star"),
-    (50.0, 223.0, "Astern rises a bright white star"),
+    (50.0, 46.0, "Ahead rises the lively white star"),
+    (50.0, 41.0, "Ahead rises the lively white star"),
+    (50.0, 39.0, "Ahead rises the quiet amber star"),
+    (50.0, 223.0, "Astern rises the lively white star"),
     (50.0, 239.0, ""),
   ] {
     move_boat(tab, at_sea(latitude, 90.0, 12.0, heading, port: :kavu))

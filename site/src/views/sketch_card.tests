@@ -24,7 +24,7 @@ test "stars are joined into a constellation, through the usual mistakes" {
   tab.click("Cancel")
   tab.click("Throw it away")
   tap_star(tab, 56)
-  expect shown(tab, ".sky-card h3") == "A bright amber star"
+  expect shown(tab, ".sky-card h3") == "The merry amber star"
   tap_star(tab, 79)
   expect shown(tab, ".sky-card h3") == "The third star of the Heron"
 }

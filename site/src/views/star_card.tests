@@ -20,7 +20,7 @@ test "a star can be steered by once its rising is noted" {
   expect tab.is_visible("Steer for its rising")
   tab.click("Put it astern")
   expect shown(tab, "#heading") == "Bow west-southwest (240°)"
-  expect shown(tab, ".rising") == "Astern rises a bright white star"
+  expect shown(tab, ".rising") == "Astern rises the lively white star"
 }
 
 test "a watch that's interrupted notes nothing" {
@@ -44,7 +44,7 @@ test "a drag chooses no star, and a tap on the sea lets one go" {
   set_time_limit(3m)
   tab = embark()
   tap_star(tab, 26)
-  expect shown(tab, ".sky-card h3") == "A bright green star"
+  expect shown(tab, ".sky-card h3") == "The fierce green star"
   tap_sky(tab, 100.0, 650.0)
   at = sailor.place_of(tab, 26) else panic("it's in view")
   tab.point_at(css("canvas"), at.x, at.y)
@@ -67,7 +67,7 @@ test "a half-typed name doesn't carry over to another star" {
   expect shown(tab, ".sky-card h3") == "Lime"
   tab.click("Name this star")
   tab.click("Remove name")
-  expect shown(tab, ".sky-card h3") == "A bright green star"
+  expect shown(tab, ".sky-card h3") == "The fierce green star"
 }
 
 test "with reduced motion, the sky doesn't wheel while she waits" {
@@ -100,7 +100,7 @@ test "steering by a star uses its rising in the boat's own waters" {
   tab = card_of(21, at_sea(latitude, 40.0, 12.0, 0.0, port: :kavu))
   tab.click("Steer for its rising")
   expect shown(tab, "#heading") == ahead
-  tab.click("a bright white star")
+  tab.click("the lively white star")
   tab.click("Put it astern")
   expect shown(tab, "#heading") == astern
 }
