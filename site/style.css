@@ -221,6 +221,13 @@ canvas:focus-visible + .aim {
 .star-link:hover { text-decoration-style: solid }
 .star-link::before { content: "✦" / ""; display: inline-block; width: 1.2rem; font-style: normal }
 
+.leg ol { margin: 0; padding: 0; list-style: none }
+.notebook .leg li { margin: 0 }
+.path-star { display: flex; align-items: baseline; justify-content: space-between; gap: 0.5rem }
+.path-star small { flex: none; color: var(--muted-foreground); font-style: italic }
+.path-star.seen small { color: #176b48; font-style: normal; font-weight: bold }
+.path-star.seen small::before { content: "✓ " / "" }
+
 .notebook [role="tabpanel"] { display: grid; gap: 0.6rem; margin: 0; padding: 0 }
 .notebook [role="tabpanel"] > section:first-child { border: 0 }
 .notebook li { margin-top: 0.3rem }

@@ -4,12 +4,20 @@ import ./globe { Latitude }
 import ./islands { Island }
 import ./sky
 import ./stars { Star }
+import ./voyage { boat_speed }
 
 // A guide star rises within this many degrees of the bearing that it stands for.
 pub const guide_tolerance = 3.0
 
+// The rest of a leg's path rises within this many.
+const path_tolerance = 6.0
+
 // No star rises in the west, so a boat that's bound that way keeps a rising star dead astern.
 pub type Side = ahead | astern
+
+fn Side.bearing(self, heading: F64) -> F64 {
+  if self == :ahead { heading } else { heading - 180.0 }
+}
 
 pub data Leg {
   from: Island,
@@ -50,8 +58,7 @@ pub fn leg(from: Island, to: Island) -> Leg {
 
   heading = from.anchorage().heading_to(to.place())
   side: Side = if heading <= 180.0 { :ahead } else { :astern }
-  bearing = if side == :ahead { heading } else { heading - 180.0 }
-  guide = guide_star(stars.catalog, from.place().latitude, bearing)
+  guide = guide_star(stars.catalog, from.place().latitude, side.bearing(heading))
   Leg {
     from,
     to,
@@ -60,6 +67,30 @@ pub fn leg(from: Island, to: Island) -> Leg {
     guide,
     overhead: overhead_star(stars.catalog, to.place().latitude),
   }
+}
+
+// The whole hours that a page gives for this leg.
+pub fn Leg.hours(self) -> F64 {
+  ((@from.anchorage().distance_to(@to.place()) - islands.reef_radius) / boat_speed).round()
+}
+
+// The stars that she steers by: the guide, and then the others in the order that they rise.
+pub fn Leg.path(self) -> List<Star> {
+  guide = @guide else return []
+  [guide] + @followers(guide, stars.catalog)
+}
+
+fn Leg.followers(self, guide: Star, candidates: [Star]) -> List<Star> {
+  latitude = @from.place().latitude
+  candidates
+    .filter(
+      star => star.id != guide.id
+        and star.is_bright()
+        and rises_near(star, latitude, @side.bearing(@heading), tolerance: path_tolerance)
+        and sky.hours_between_risings(guide, star, latitude) is some(later)
+        and later <= @hours()
+    )
+    .sorted_by(star => sky.hours_between_risings(guide, star, latitude) else panic("both rise"))
 }
 
 // The brightest star that can guide a boat along this bearing.
@@ -82,9 +113,13 @@ fn can_guide(star: Star, latitude: Latitude, bearing: F64) -> Bool {
   star.is_bright() and rises_near(star, latitude, bearing)
 }
 
-pub fn rises_near(star: Star, latitude: Latitude, bearing: F64) -> Bool {
-  sky.rising_bearing(star, latitude) is some(rising)
-    and angles.gap(rising, bearing) <= guide_tolerance
+pub fn rises_near(
+  star: Star,
+  latitude: Latitude,
+  bearing: F64,
+  tolerance: F64 = guide_tolerance,
+) -> Bool {
+  sky.rising_bearing(star, latitude) is some(rising) and angles.gap(rising, bearing) <= tolerance
 }
 
 // The brightest of the bright stars that pass straight over this latitude.

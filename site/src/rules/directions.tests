@@ -1,4 +1,6 @@
+import ../navigator { Fix }
 import ./sky { Sky }
+import ./words
 
 pub fn every_leg() -> List<Leg> { Island.all.flat_map(island => page(island, Island.all)) }
 
@@ -67,4 +69,48 @@ test "a faint star, a distant one and one that never sets are passed over" {
 test "an island that was passed by stays a rumor" {
   expect pages_with_rumors([:oruma, :kavu, :ilune]) == [:oruma, :ilune]
   expect pages_with_rumors(Island.all).is_empty()
+}
+
+fn path_ids(from: Island, to: Island) -> List<Int> {
+  leg(from, to).path().map(star => Int(star.id))
+}
+
+test path_ids {
+  :oruma, :kavu   => [4, 18, 25, 46]
+  :oruma, :tessil => [17, 7, 53, 70, 55, 41]
+  :kavu, :oruma   => [4, 18, 25, 46, 13]
+  :kavu, :ilune   => [3, 52, 27, 17, 7, 70, 55]
+}
+
+// Lolo is 18.28 hours from Ashai, which the page gives as 18. Star 56 rises 18.04 after the guide.
+test "a path ends with the hours that its page states" {
+  expect words.course(leg(:ashai, :lolo)) == "Hold west-southwest for about 18 hours."
+  expect path_ids(:ashai, :lolo) == [19, 43, 53, 41, 79]
+}
+
+test "every path is what a navigator sees come up on its line, from the guide on" {
+  set_time_limit(2m)
+  for each in every_leg() {
+    line = if each.heading <= 180.0 { each.heading } else { each.heading - 180.0 }
+    (latitude, longitude) = (each.from.latitude, each.from.anchorage().longitude)
+    on_line = stars.catalog[..96].filter(
+      star => navigator.rising(star.declination, latitude).is_near(line, 6.0)
+    )
+
+    var seen = List<(Int, Star)>()
+    for minute in 0..48 * 60 {
+      fix = Fix { latitude, longitude, hours: F64(minute) / 60.0, heading: 0.0 }
+      later = Fix { ..fix, hours: F64(minute + 1) / 60.0 }
+      for star in on_line {
+        height = fix.sight(star.declination, star.ascension).altitude
+        if height < 0.0 and later.sight(star.declination, star.ascension).altitude >= 0.0 {
+          seen.push((minute, star))
+        }
+      }
+    }
+
+    (start, _) = seen.first_where(((_, star)) => star == each.guide) else panic("it never rose")
+    in_time = seen.filter(((minute, _)) => 0.0 <= F64(minute - start) / 60.0 <= each.hours())
+    expect each.path() == in_time.map(((_, star)) => star)
+  }
 }

@@ -79,9 +79,20 @@ pub fn Sky.hours_until_highest(self, star: Star) -> F64 { @hours_until_overhead(
 
 // Returns none for a star that never rises here, or never sets.
 pub fn Sky.hours_until_rising(self, star: Star) -> F64? {
-  cosine = -angles.tan(altitude_of(@up)) * angles.tan(star.declination)
+  @hours_until_overhead(try overhead_as_it_rises(star, altitude_of(@up)))
+}
+
+// How long after one star another next rises. It's none unless both of them rise here.
+pub fn hours_between_risings(first: Star, next: Star, latitude: Latitude) -> F64? {
+  (from, to) = (try overhead_as_it_rises(first, latitude), try overhead_as_it_rises(next, latitude))
+  (to - from).floor_mod(360.0) / degrees_an_hour
+}
+
+// The ascension that's overhead as a star comes up.
+fn overhead_as_it_rises(star: Star, latitude: F64) -> F64? {
+  cosine = -angles.tan(latitude) * angles.tan(star.declination)
   if cosine.abs() >= 1.0 { return none }
-  @hours_until_overhead(star.ascension - angles.acos(cosine))
+  star.ascension - angles.acos(cosine)
 }
 
 fn Sky.hours_until_overhead(self, ascension: F64) -> F64 {

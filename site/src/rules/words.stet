@@ -8,7 +8,7 @@ import ./notebook { Note }
 import ./signs { Sighting }
 import ./sky { Sky }
 import ./stars { Star }
-import ./voyage { Voyage, boat_speed }
+import ./voyage { Voyage }
 
 const compass_points = [
   "north", "north-northeast", "northeast", "east-northeast",
@@ -119,6 +119,5 @@ pub const name_advice: Text = "A name needs 1 to {longest_name} characters."
 pub fn hours(count: F64) -> Text { whole(count).with_noun("hour", "hours") }
 
 pub fn course(leg: Leg) -> Text {
-  distance = leg.from.anchorage().distance_to(leg.to.place()) - islands.reef_radius
-  "Hold {compass(leg.heading)} for about {hours(distance / boat_speed)}."
+  "Hold {compass(leg.heading)} for about {hours(leg.hours())}."
 }

@@ -26,9 +26,9 @@ test "renaming a constellation changes its name everywhere, and keeps its stars"
   tab.click("Directions")
   directions =
     "the blazing gold star | the faithful white star | the first star of the Eel | Ember of the Eel"
-  expect shown(tab, ".leg button") == directions
+  expect shown(tab, ".leg > p button") == directions
   tab.reload()
-  expect shown(tab, ".leg button") == directions
+  expect shown(tab, ".leg > p button") == directions
 }
 
 test "forgetting a constellation asks first, and leaves its stars their own names" {
@@ -41,7 +41,7 @@ test "forgetting a constellation asks first, and leaves its stars their own name
   tab.click("Forget it")
   expect shown(tab, ".constellation h3") == "the Net"
   tab.click("Directions")
-  expect shown(tab, ".leg button").ends_with("the brilliant white star | Ember")
+  expect shown(tab, ".leg > p button").ends_with("the brilliant white star | Ember")
 }
 
 test "two tabs that rename at once can't take the same name, and no star changes hands" {

@@ -2,7 +2,7 @@
 import ../paint/skyline
 import ../rules/directions { Leg }
 import ../rules/islands { Island }
-import ../rules/stars
+import ../rules/stars { StarId }
 import ../rules/words
 import ../state/boat
 import ../state/book
@@ -52,6 +52,8 @@ view IslandPage(island: Island) {
 }
 
 view Directions(leg: Leg) {
+  live followers = leg.path().filter(star => star.id != leg.guide?.id)
+
   <section class="leg">
     <h3>
       if book.notebook.found.has(leg.to) { "To {leg.to.title}" } else { "To a rumored island" }
@@ -63,14 +65,32 @@ view Directions(leg: Leg) {
         } else {
           "Turn your stern to the rising of "
         }
-        <StarLink id={star.id}/>
+        <PathStar id={star.id}/>
+        " and leave as it rises."
       </p>
+    }
+    if not @followers.is_empty() {
+      <p>"Then keep your course as these rise in turn:"</p>
+      <ol>
+        for star in @followers { <li><PathStar id={star.id}/></li> }
+      </ol>
     }
     <p>{words.course(leg)}</p>
     if leg.overhead is some(star) {
       <p>"The land lies under the path of " <StarLink id={star.id}/></p>
     }
   </section>
+}
+
+view PathStar(id: StarId) {
+  live is_seen = book.compass_stars.has(id)
+
+  <span class="path-star" class.seen={@is_seen}>
+    <StarLink id={id}/>
+    <small>
+      if @is_seen { "seen to rise" } else { "not yet seen" }
+    </small>
+  </span>
 }
 
 pub view Skyline(island: Island) {

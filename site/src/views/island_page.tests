@@ -1,8 +1,9 @@
-import test_tabs { css }
+import test_tabs { css, wait }
 import ../navigator
-import ../rules/constellations { Name }
-import ../rules/notebook { Notebook }
-import ../rules/stars { Star }
+import ../rules/constellations { Constellation, Line, Name }
+import ../rules/directions
+import ../rules/notebook { Note, Notebook }
+import ../rules/stars { Star, StarId }
 import ../sailor { at_sea, embark, shown, well_used_notebook }
 
 test "a page names the star over its own island, wherever the boat is" with test_tabs {
@@ -28,7 +29,7 @@ test "every page, read far out at sea, names stars that suit its own island" wit
     tab.click(css(".islands button", text: from.title))
     expect star_named(shown(tab, ".return button")).declination.is_near(from.latitude, 2.0)
     (legs, named) =
-      (tab.texts(css(".leg")), tab.texts(css(".leg button")).map(name => star_named(name)))
+      (tab.texts(css(".leg")), tab.texts(css(".leg > p button")).map(name => star_named(name)))
     expect named.size == 2 * legs.size
     for i, title in tab.texts(css(".leg h3")) {
       to = Island.all.first_where(island => title == "To {island.title}") else panic("{title}?")
@@ -43,9 +44,47 @@ test "every page, read far out at sea, names stars that suit its own island" wit
       expect legs[i].contains("{order} the rising of")
       expect navigator.rising(named[2 * i].declination, from.latitude).is_near(bearing, 3.5)
       expect named[2 * i + 1].declination.is_near(to.latitude, 2.0)
+      path = tab.texts(css(".leg:nth-of-type({i + 1}) .path-star button"))
+      expect path.map(name => star_named(name)) == directions.leg(from, to).path()
+      expect legs[i].contains("and leave as it rises.")
       legs_read += 1
     }
   }
 
   expect legs_read == 28
+}
+
+test "a first visit's paths have no two stars alike, and show only what she has seen rise"
+    with test_tabs {
+  set_time_limit(3m)
+  tab = embark()
+  tab.set_reduced_motion(true)
+
+  // Each path is followed by the star over its island, and star 17 also passes over Oruma.
+  ids: List<StarId> = [17, 7, 53, 70, 55, 41, 34, 4, 18, 25, 46, 24, 17]
+  names = tab.texts(css(".island-page button"))
+  expect names == ids.map(id => Notebook {}.star_name(id)) and Set.of(names).size == 12
+  expect tab.texts(css(".path-star small")) == List.filled(10, "not yet seen")
+  tab.click("the brilliant green star")
+  for order in ["Watch it peak", "Watch it rise"] {
+    expect shown(tab, ".seen") == ""
+    tab.click(order)
+    wait(500ms)
+  }
+
+  expect shown(tab, ".sky-card li").starts_with("Rose southeast (132°) at Oruma.")
+  expect shown(tab, ".seen button") == names[8] and shown(tab, ".seen small") == "seen to rise"
+  expect tab.count(css("small", text: "not yet seen")) == 9
+}
+
+test "a path uses her names, and counts a rising that she saw anywhere" with test_tabs {
+  set_time_limit(3m)
+  var known = well_used_notebook()
+  known.name_star(25, "Spark")
+  known.constellations.add(Constellation { name: "the Eel", lines: [Line { from: 18, to: 25 }] })
+  known.add_note(Note { star: 25, passage: :rising, degrees: 126.0, whereabouts: :out_of(:kavu) })
+  tab = embark(book: known)
+  expect shown(tab, ".seen button") == "the first star of the Heron | Spark of the Eel"
+  tab.click("the first star of the Eel")
+  expect shown(tab, ".sky-card h3") == "The first star of the Eel"
 }
