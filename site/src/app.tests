@@ -2,8 +2,10 @@ import json
 import test_tabs { BrowserTab, becomes_true, css, wait }
 import ./rules/islands { Island }
 import ./rules/notebook { Note, Notebook, Passage }
-import ./rules/voyage { Voyage }
-import ./sailor { at_sea, embark, keep_as, shown, sketch, tap_sky, tap_star, well_used_notebook }
+import ./sailor {
+  at_sea, embark, keep_as, saved_voyage, shown, sketch, tap_sky, tap_star, well_used_notebook,
+  with_bearings,
+}
 
 with test_tabs
 
@@ -46,7 +48,7 @@ test "the directions lead to Kavu, which earns a page with the way back" {
 
 test "a reload finds the boat where it was, with its sail down" {
   set_time_limit(3m)
-  tab = embark(voyage: at_sea(-50.0, 0.0, 30.0, 90.0))
+  tab = embark(book: with_bearings(), voyage: at_sea(-50.0, 0.0, 30.0, 90.0))
   tab.click("Hoist sail")
   tab.click("Hurry")
   wait(3s)
@@ -171,7 +173,7 @@ test "the voyage waits while she's asked about starting over, and a no loses not
 
 test "a tab that slept through a voyage and a rename wakes to both" {
   set_time_limit(3m)
-  var known = well_used_notebook()
+  var known = with_bearings(known: well_used_notebook())
   tab = embark(book: known)
   tab.hide()
   known.constellations.rename("the Heron", "the Eel")
@@ -180,7 +182,7 @@ test "a tab that slept through a voyage and a rename wakes to both" {
   tab.show()
   tab.click("Turn to port")
   expect shown(tab, "#heading") == "Bow east (85°)" and shown(tab, "#date") == "Night"
-  expect json.decode<Voyage>(tab.stored(:local, "voyage") else "").hours.is_near(60.0, 0.1)
+  expect saved_voyage(tab).hours.is_near(60.0, 0.1)
   expect tab.is_visible("Ember of the Eel")
 }
 
@@ -201,7 +203,8 @@ test "a tab that comes back to no news sails on, even with changes that couldn't
 
 test "an order in another tab doesn't put the boat back to the last whole hour" {
   set_time_limit(3m)
-  (first, second) = (embark(voyage: at_sea(-50.0, 0.0, 30.0, 90.0)), embark())
+  (first, second) =
+    (embark(book: with_bearings(), voyage: at_sea(-50.0, 0.0, 30.0, 90.0)), embark())
   first.click("Hoist sail")
   wait(2500ms)
   expect shown(first, "#sailed") == "1 hour sailed"
@@ -219,10 +222,10 @@ test "however she leaves a tab that's under way, the boat is saved as she last s
   tab.click("Star notes")
   tab.click("the first star of the Net")
   tab.click(order)
-  start = json.decode<Voyage>(tab.stored(:local, "voyage") else "")
+  start = saved_voyage(tab)
   wait(500ms)
   if each("hide", "reload") == "hide" { tab.hide() } else { tab.reload() }
-  saved = json.decode<Voyage>(tab.stored(:local, "voyage") else "")
+  saved = saved_voyage(tab)
   expect (saved.hours - start.hours).is_near(hours, 0.01)
   expect (saved.place == start.place) == (order == "Watch it peak")
 }

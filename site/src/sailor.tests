@@ -118,3 +118,21 @@ pub fn with_risings(ids: [StarId]) -> Notebook {
     }),
   }
 }
+
+// Adds the bright stars that rise north of east. One is nearly always low, to give her bearings.
+pub fn with_bearings(known: Notebook = Notebook {}) -> Notebook {
+  northern = stars.catalog.filter(star => star.is_bright() and 10.0 < star.declination < 68.0)
+  Notebook { ..known, notes: known.notes + with_risings(northern.map(star => star.id)).notes }
+}
+
+// She has named Ember, and has seen no other star rise.
+pub fn knowing_ember() -> Notebook {
+  var known = with_risings([24])
+  known.name_star(24, "Ember")
+  known
+}
+
+// Each order saves the exact place, time and course.
+pub fn saved_voyage(tab: BrowserTab) -> Voyage {
+  json.try_decode<Voyage>(tab.stored(:local, "voyage") else "") else panic("no voyage was saved")
+}

@@ -2,7 +2,7 @@ import json
 import test_tabs { BrowserTab, css, wait }
 import ../navigator { Fix, Pixel, Sight }
 import ../rules/constellations { Constellation, Name }
-import ../sailor { embark, keep_as, tap_sky, with_risings }
+import ../sailor { embark, keep_as, knowing_ember, shown, tap_sky, with_bearings, with_risings }
 import ./easel { background, hold_still, light, star_pixel, still_view, voyage_at }
 
 with test_tabs
@@ -12,7 +12,7 @@ test "the mark for a noted rising slides along the horizon with the boat's latit
   set_time_limit(3m)
   risings = [(0.0, 123.51), (22.0, 126.54), (-40.0, 136.11), (50.0, 149.19)]
   first = Fix { latitude: 60.0, longitude: 145.0, hours: 27.0, heading: 131.0 }
-  tab = still_view(first, book: with_risings([4]))
+  tab = still_view(first, book: with_bearings(known: with_risings([4])))
 
   // At latitude 60 it never rises, and has no mark.
   for latitude in [60.0, 0.0, 22.0, -40.0, 50.0] {
@@ -174,7 +174,7 @@ test "each compass word stands on its own bearing" {
   tab = still_view(fix)
   var samples = List<List<Int>>()
   for word in ["north", "east", "south", "west"] {
-    var book = Notebook {}
+    var book = with_bearings()
     book.name_star(0, Name.of(word))
     tab.store(:local, "notebook", json.encode(book))
     wait(500ms)
@@ -189,5 +189,32 @@ test "each compass word stands on its own bearing" {
     seen =
       scan(tab, facing.pixel(Sight { bearing: facing.heading, altitude: 0.0 }).moved(0.0, 24.0))
     expect samples.min_by(sample => mismatch(sample, seen)) == samples[quarter]
+  }
+}
+
+// Ember rises at 87.7 here, at hour 24.56. The word for east is just to the right of its mark.
+test "the horizon is bare without her bearings, and has its words and marks as a watch ends" {
+  set_time_limit(3m)
+  fix = Fix { latitude: -40.0, longitude: 20.0, hours: 22.0, heading: 87.7 }
+  tab = embark(book: knowing_ember(), voyage: voyage_at(fix))
+  tab.set_reduced_motion(true)
+  tab.click("Ember")
+  wait(500ms)
+  mark = fix.pixel(Sight { bearing: 87.7, altitude: -1.1 })
+  word = fix.pixel(Sight { bearing: 90.0, altitude: 0.0 }).moved(0.0, 24.0)
+  for has_bearings in [false, true] {
+    if has_bearings {
+      tab.click("Watch it rise")
+      wait(500ms)
+    }
+
+    expect shown(tab, "#heading") == if has_bearings { "Bow east (88°)" } else { "Bearings lost" }
+    for order in ["Steer for its rising", "Put it astern"] {
+      expect tab.is_visible(order) == has_bearings
+    }
+
+    expect (light(tab, mark) > 480) == has_bearings
+    letters = scan(tab, word)[18..44]
+    expect (differences(letters[1..], letters[..25]) >= 4) == has_bearings
   }
 }

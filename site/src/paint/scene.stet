@@ -18,6 +18,7 @@ import ./wonders
 pub data Scene {
   latitude: Latitude,
   sighting: Sighting?,
+  has_bearings: Bool,
   pose: Pose,
   drift: Vec2<F64>,
   chosen: StarId?,
@@ -43,7 +44,7 @@ pub fn Scene.paint(self, brush: Brush, book: Notebook) {
   sea.paint_reflections(brush)
   ice.paint_ice(brush, @latitude, @drift)
   canoe.paint_canoe(brush, @pose)
-  marks.paint_compass(brush, book, @latitude)
+  if @has_bearings { marks.paint_compass(brush, book, @latitude) }
 }
 
 fn paint_sky(brush: Brush) {

@@ -97,6 +97,14 @@ pub fn Notebook.compass_stars(self) -> List<StarId> {
   ids.sorted()
 }
 
+// All that steering needs to know of a star that she has seen rise.
+pub data KnownStar { id: StarId, is_in_constellation: Bool }
+
+pub fn Notebook.known_stars(self) -> List<KnownStar> {
+  @compass_stars()
+    .map(id => KnownStar { id, is_in_constellation: @constellations.holding(id) is not none })
+}
+
 pub fn Notebook.name_star(edit self, star: StarId, name: Name?) {
   claim @given_names.get(star) == name
   claim every other: StarId {

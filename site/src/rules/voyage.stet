@@ -14,6 +14,9 @@ const current_speed = 0.3
 // A step this short can't jump a reef.
 const longest_step_hours = 0.04
 
+// A watch runs this many hours over, so that rounding can't leave a risen star under the horizon.
+const watch_overrun = 1e-8
+
 // The voyage begins at dusk, a little before the first guide stars rise.
 const first_hour = 7.1
 const facing_shore = 270.0
@@ -86,7 +89,7 @@ pub fn Voyage.watch(edit self, star: StarId, passage: Passage) {
   claim is_only_an_order(old self, self)
 
   wait = @hours_until(star, passage) else return
-  @begin(:watching(Watch { star, passage, until: @hours + wait }))
+  @begin(:watching(Watch { star, passage, until: @hours + wait + watch_overrun }))
 }
 
 // Returns none if it never happens here, or if the sea or the daylight would hide it.

@@ -67,7 +67,7 @@ test "nobody waits for what can't be seen" (star: StarId, passage: Passage) {
   var voyage = Voyage()
   voyage.watch(star, passage)
   if voyage.activity is :watching(watch) {
-    expect Sky(voyage.place, watch.until + 1e-6).shows(stars.star(star))
+    expect Sky(voyage.place, watch.until).shows(stars.star(star))
   } else {
     expect not stars.star(star).is_bright() or stars.star(star).declination.abs() >= 68.0
   }

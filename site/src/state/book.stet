@@ -25,6 +25,7 @@ live loss =
 // The voyage is saved apart from the notebook, which may not have kept up with it.
 pub live notebook = @saved.value.with_island(boat.last_anchored)
 pub live compass_stars = @notebook.compass_stars()
+pub live known_stars = @notebook.known_stars()
 
 // The island where she last anchored always has its page.
 tested claim @notebook.found.has(boat.last_anchored)

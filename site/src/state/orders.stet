@@ -4,6 +4,7 @@ import ../rules/islands { Island }
 import ../rules/notebook { Passage }
 import ../rules/sky
 import ../rules/stars { StarId }
+import ../rules/steering
 import ./boat
 import ./book
 import ./eyes
@@ -14,6 +15,8 @@ import ./questions
 pub var landfall: Island? = none
 
 pub var is_help_open = false
+
+pub live has_bearings = steering.has_bearings(boat.voyage, book.known_stars)
 
 pub fn show_help(is_shown: Bool) { @is_help_open = is_shown }
 

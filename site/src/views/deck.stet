@@ -72,6 +72,7 @@ fn paint(brush: Brush) {
   scene = Scene {
     latitude: boat.voyage.place.latitude,
     sighting: boat.sighting,
+    has_bearings: orders.has_bearings,
     pose: boat.pose,
     drift: boat.drift,
     chosen: eyes.chosen,

@@ -1,23 +1,16 @@
 // These read the canvas itself.
-import json
 import test_tabs { BrowserTab, css, wait }
 import ../rules/camera { Gaze }
 import ../rules/constellations { Constellation, Line }
 import ../rules/notebook { Note, Notebook }
 import ../rules/stars
-import ../rules/voyage { Voyage }
-import ../sailor { at_sea, embark, place_of }
+import ../sailor { at_sea, embark, place_of, saved_voyage, with_bearings }
 
 with test_tabs
 
 fn brightness(tab: BrowserTab, x: F64, y: F64) -> Int {
   color = tab.color_at(css("canvas"), x, y)
   color.r + color.g + color.b
-}
-
-// Lowering the sail saves the exact place and time.
-fn true_voyage(tab: BrowserTab) -> Voyage {
-  json.try_decode<Voyage>(tab.stored(:local, "voyage") else "") else panic("no voyage was saved")
 }
 
 // The canvas is 900 by 800, so its scale is 935, and 1 degree up in the middle is at (450, 525.9).
@@ -39,7 +32,7 @@ test "the painted stars keep up with the boat as it sails" {
   tab.click("Hurry")
   wait(3s)
   tab.click("Lower sail")
-  voyage = true_voyage(tab)
+  voyage = saved_voyage(tab)
   expect voyage.place.latitude > -33.0
 
   // The sail and the horizon hide some of the others.
@@ -59,10 +52,10 @@ test "a constellation's line and a noted rising are painted" {
   }
 
   // At the equator, star 4 rises 33.51 degrees south of east.
-  tab = embark(book: known, voyage: at_sea(0.0, 0.0, 12.0, 123.51))
+  tab = embark(book: with_bearings(known: known), voyage: at_sea(0.0, 0.0, 12.0, 123.51))
   tab.click("Hoist sail")
   tab.click("Lower sail")
-  voyage = true_voyage(tab)
+  voyage = saved_voyage(tab)
   expect (brightness(tab, 450.0, y_of(-1.1)) > 650) == is_known
   (a, b) = (voyage.sky().direction_of(stars.star(17)), voyage.sky().direction_of(stars.star(4)))
   middle = Camera(Gaze { bearing: 123.51 }, 900.0, 800.0).project((a + b).normalize_or_zero())

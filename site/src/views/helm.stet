@@ -14,7 +14,13 @@ pub view Situation() {
     <p>
       <span id="date">{words.time_of_day(boat.sky)}</span>
       " · "
-      <span id="heading">"Bow {words.bearing(boat.voyage.heading)}"</span>
+      <span id="heading">
+        if orders.has_bearings {
+          "Bow {words.bearing(boat.voyage.heading)}"
+        } else {
+          "Bearings lost"
+        }
+      </span>
       if not boat.voyage.is_at_anchor() {
         " · "<span id="sailed">"{words.hours(boat.voyage.hours_sailed)} sailed"</span>
       }

@@ -1,6 +1,7 @@
 import test_tabs { becomes_true, css, wait }
 import ../sailor {
-  at_sea, embark, keep_as, move_boat, shown, sketch, tap_sky, tap_star, with_risings,
+  at_sea, embark, keep_as, knowing_ember, move_boat, saved_voyage, shown, sketch, tap_sky, tap_star,
+  with_risings,
 }
 
 with test_tabs
@@ -72,4 +73,18 @@ test "the lookout points from the bow toward the land, and doesn't name it" {
     move_boat(tab, at_sea(latitude, longitude, 12.0, heading))
     expect shown(tab, "#sign") == expected
   }
+}
+
+test "without her bearings she can still turn, steer by eye, read her notes and turn back" {
+  set_time_limit(3m)
+  tab = embark(book: knowing_ember(), voyage: at_sea(-40.0, 20.0, 22.0, 90.0))
+  tab.click("Turn to starboard")
+  expect shown(tab, "#heading") == "Bearings lost" and saved_voyage(tab).heading == 95.0
+  tab.press_in(css("canvas"), "right")
+  tab.click("Steer where I look")
+  expect saved_voyage(tab).heading.round() == 101.0
+  tab.click("Ember")
+  expect shown(tab, ".sky-card li") == "Rose east (88°) at Oruma."
+  for order in ["Lost? Turn back to Oruma", "Turn back"] { tab.click(order) }
+  expect shown(tab, "#heading") == "Bow west (270°)" and tab.is_visible("Steer for its rising")
 }

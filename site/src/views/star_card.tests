@@ -1,7 +1,11 @@
+import json
 import test_tabs { BrowserTab, becomes_true, css, wait }
 import ../rules/stars { StarId }
 import ../rules/voyage { Voyage }
-import ../sailor { at_sea, embark, keep_as, shown, sketch, tap_sky, tap_star, with_risings }
+import ../sailor {
+  at_sea, embark, keep_as, saved_voyage, shown, sketch, tap_sky, tap_star, with_bearings,
+  with_risings,
+}
 
 with test_tabs
 
@@ -90,14 +94,15 @@ fn card_of(star: StarId, voyage: Voyage) -> BrowserTab {
 }
 
 // acos(sin 27.95 / cos 50) is 43.2, and acos(sin 27.95 / cos 40) is 52.3. At Kavu it would be 62.0.
+// At these hours the star is low, so she has her bearings.
 test "steering by a star uses its rising in the boat's own waters" {
   set_time_limit(3m)
-  (latitude, ahead, astern) = each(
-    (50.0, "Bow northeast (43°)", "Bow southwest (223°)"),
-    (-40.0, "Bow northeast (52°)", "Bow southwest (232°)"),
+  (latitude, hours, ahead, astern) = each(
+    (50.0, 17.0, "Bow northeast (43°)", "Bow southwest (223°)"),
+    (-40.0, 21.3, "Bow northeast (52°)", "Bow southwest (232°)"),
   )
 
-  tab = card_of(21, at_sea(latitude, 40.0, 12.0, 0.0, port: :kavu))
+  tab = card_of(21, at_sea(latitude, 40.0, hours, 0.0, port: :kavu))
   tab.click("Steer for its rising")
   expect shown(tab, "#heading") == ahead
   tab.click("the lively white star")
@@ -139,6 +144,8 @@ test "a noted star can't be steered by in waters where it doesn't rise" {
   set_time_limit(3m)
   (latitude, reason) = each((40.0, "never sets"), (-40.0, "never rises"))
   tab = card_of(0, at_sea(latitude, 70.0, 12.0, 0.0))
+  tab.store(:local, "notebook", json.encode(with_bearings()))
+  expect shown(tab, "#heading") == "Bow north (0°)"
   expect tab.is_visible("In these waters it {reason}.") and tab.is_disabled("Watch it rise")
   expect not tab.is_visible("Steer for its rising") and not tab.is_visible("Put it astern")
   expect tab.is_disabled("Watch it peak") == (latitude < 0.0)
@@ -149,14 +156,11 @@ test "a noted star can't be steered by in waters where it doesn't rise" {
 test "the sailor's eyes go to where a star rises or peaks in the boat's own waters" {
   set_time_limit(3m)
   tab = card_of(21, at_sea(50.0, 40.0, 12.0, 300.0))
-  for (order, heading) in [
-    ("Watch it rise", "Bow northeast (43°)"),
-    ("Watch it peak", "Bow south (180°)"),
-  ] {
+  for (order, heading) in [("Watch it rise", 43.0), ("Watch it peak", 180.0)] {
     tab.click(order)
     wait(500ms)
     tab.click("Steer where I look")
-    expect shown(tab, "#heading") == heading
+    expect saved_voyage(tab).heading.round() == heading
   }
 }
 
@@ -166,7 +170,7 @@ test "tapping a star's name turns her eyes to where it stands now" {
   tab = card_of(21, at_sea(-10.0, 173.6, 12.0, 200.0))
   wait(500ms)
   tab.click("Steer where I look")
-  expect shown(tab, "#heading") == "Bow northeast (55°)"
+  expect saved_voyage(tab).heading.round() == 55.0
 }
 
 // Star 21 is 78 degrees high, and her eyes put it somewhere on the canvas's middle line.
