@@ -110,7 +110,8 @@ canvas:focus-visible + .aim {
 
 .helm > div { display: flex; gap: 0.3rem }
 
-.situation .rising { color: var(--gold); font-style: italic }
+.situation :is(.rising, #steering) { color: var(--gold); font-style: italic }
+.situation #steering.adrift { color: #ffb0a6 }
 
 .sky-cards {
   position: absolute;

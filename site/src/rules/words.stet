@@ -4,10 +4,11 @@ import ./constellations { Refusal, longest_name }
 import ./directions { Leg }
 import ./globe
 import ./islands { Island }
-import ./notebook { Note }
+import ./notebook { Note, Notebook }
 import ./signs { Sighting }
 import ./sky { Sky }
 import ./stars { Star }
+import ./steering { Aid }
 import ./voyage { Voyage }
 
 const compass_points = [
@@ -52,6 +53,14 @@ pub fn situation(voyage: Voyage) -> Text {
     :sailing => "Under sail"
     :resting if voyage.is_at_anchor() => "At anchor off {voyage.port.title}"
     :resting => "Resting at sea"
+  }
+}
+
+pub fn steering_by(aid: Aid?, book: Notebook) -> Text {
+  match aid {
+    some(:star(id)) => "Steering by {book.star_name(id)}"
+    some(:sign_of_land) => "Steering by the sign of land"
+    none => "Nothing to steer by"
   }
 }
 

@@ -25,8 +25,14 @@ pub view Situation() {
         " · "<span id="sailed">"{words.hours(boat.voyage.hours_sailed)} sailed"</span>
       }
     </p>
-    <Rising bearing={boat.voyage.heading} side="Ahead"/>
-    <Rising bearing={boat.voyage.heading + 180.0} side="Astern"/>
+    if boat.is_sailing {
+      <p id="steering" class.adrift={orders.aid is none}>
+        {words.steering_by(orders.aid, book.notebook)}
+      </p>
+    } else {
+      <Rising bearing={boat.voyage.heading} side="Ahead"/>
+      <Rising bearing={boat.voyage.heading + 180.0} side="Astern"/>
+    }
     if not boat.voyage.is_at_anchor() and not boat.is_mooring {
       <button class="link" on.click={orders.turn_back()}>
         "Lost? Turn back to {boat.voyage.port.title}"

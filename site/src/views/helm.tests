@@ -1,4 +1,5 @@
 import test_tabs { becomes_true, css, wait }
+import ../rules/constellations { Constellation, Line }
 import ../sailor {
   at_sea, embark, keep_as, knowing_ember, move_boat, saved_voyage, shown, sketch, tap_sky, tap_star,
   with_risings,
@@ -87,4 +88,46 @@ test "without her bearings she can still turn, steer by eye, read her notes and 
   expect shown(tab, ".sky-card li") == "Rose east (88°) at Oruma."
   for order in ["Lost? Turn back to Oruma", "Turn back"] { tab.click(order) }
   expect shown(tab, "#heading") == "Bow west (270°)" and tab.is_visible("Steer for its rising")
+}
+
+// Ember is 5 degrees high, and rises at 88.
+test "under sail, the helm says what she steers by in place of what rises ahead or astern" {
+  set_time_limit(3m)
+  tab = embark(book: knowing_ember())
+  tab.click("Ember")
+  for (course, at_rest, under_sail) in [
+    (97.0, "", "Steering by Ember"),
+    (277.0, "", "Steering by Ember"),
+    (88.0, "Ahead rises Ember", "Steering by Ember"),
+    (268.0, "Astern rises Ember", "Steering by Ember"),
+    (99.0, "", "Nothing to steer by"),
+    (180.0, "", "Nothing to steer by"),
+  ] {
+    move_boat(tab, at_sea(-40.0, 20.0, 25.0, course))
+    expect (shown(tab, ".rising"), shown(tab, "#steering")) == (at_rest, "")
+    tab.click("Hoist sail")
+    expect (shown(tab, ".rising"), shown(tab, "#steering")) == ("", under_sail)
+    expect shown(tab, "#heading").ends_with("({course}°)")
+      and tab.is_visible("Steer for its rising")
+  }
+
+  move_boat(tab, at_sea(12.0, 0.0, 12.0, 30.0))
+  tab.click("Hoist sail")
+  expect shown(tab, "#steering") == "Steering by the sign of land"
+}
+
+// Ember is 32 degrees high.
+test "the helm follows a constellation's new name, and loses its star once it's forgotten" {
+  set_time_limit(3m)
+  var known = knowing_ember()
+  known.constellations.add(Constellation { name: "the Heron", lines: [Line { from: 4, to: 24 }] })
+  tab = embark(book: known, voyage: at_sea(-40.0, 20.0, 27.5, 90.0))
+  for order in ["Hoist sail", "Constellations", "Rename the Heron"] { tab.click(order) }
+  expect shown(tab, "#steering") == "Steering by Ember of the Heron"
+  keep_as(tab, "the Egret")
+  expect shown(tab, "#steering") == "Steering by Ember of the Egret"
+  expect shown(tab, "#heading") == "Bow east (90°)"
+  for order in ["Forget the Egret", "Forget it"] { tab.click(order) }
+  expect shown(tab, "#steering") == "Nothing to steer by"
+    and shown(tab, "#heading") == "Bearings lost"
 }
