@@ -55,7 +55,9 @@ test "a reload finds the boat where it was, with its sail down" {
   expect shown(tab, "#sailed") == "4 hours sailed"
   tab.reload()
   expect tab.is_visible("Resting at sea") and shown(tab, "#sailed") == "4 hours sailed"
-  expect shown(tab, "#heading") == "Bow east (90°)" and shown(tab, "#date") == "Night"
+
+  // She had nothing to steer by for those 3.6 hours.
+  expect shown(tab, "#heading") == "Bow east-southeast (119°)" and shown(tab, "#date") == "Night"
 }
 
 test "two tabs share one boat and one notebook" {
@@ -211,7 +213,9 @@ test "an order in another tab doesn't put the boat back to the last whole hour" 
   first.hide()
   second.click("Turn to port")
   first.show()
-  expect shown(first, "#sailed") == "1 hour sailed" and shown(first, "#heading") == "Bow east (85°)"
+
+  // The swell had swung the bow to 96.
+  expect shown(first, "#sailed") == "1 hour sailed" and shown(first, "#heading") == "Bow east (91°)"
 }
 
 // Under sail, a second is 0.3 hours. The first frame of a watch for star 21 is 2.5 hours.

@@ -56,10 +56,10 @@ pub fn tap_sky(tab: BrowserTab, x: F64, y: F64) {
   tab.pointer_up()
 }
 
-// Where a star should be on the screen, for a sailor who's facing the bow.
+// Where a star should be on the screen, for a sailor who's facing along her course.
 pub fn place_of(tab: BrowserTab, id: StarId, voyage: Voyage = Voyage()) -> Point? {
   box = tab.bounding_box(css("canvas"))
-  camera = Camera(Gaze { bearing: voyage.heading }, box.width, box.height)
+  camera = Camera(Gaze { bearing: voyage.course }, box.width, box.height)
   if not voyage.sky().shows(stars.star(id)) { return none }
   camera.on_screen(voyage.sky().direction_of(stars.star(id)))
 }

@@ -37,7 +37,7 @@ pub fn next(voyage: Voyage, book: Notebook, chosen: StarId?) -> Advice? {
 
 fn before_leaving(voyage: Voyage, book: Notebook, chosen: StarId?) -> Advice {
   legs = directions.page(voyage.port, book.found)
-  if legs.any(leg => angles.gap(leg.heading, voyage.heading) <= directions.guide_tolerance) {
+  if legs.any(leg => angles.gap(leg.heading, voyage.course) <= directions.guide_tolerance) {
     return :hoist
   }
 

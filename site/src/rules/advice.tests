@@ -1,3 +1,4 @@
+import ../sailor
 import ./notebook { Note }
 
 test "advice leads from the first star to the open sea, and then stops" {
@@ -10,9 +11,9 @@ test "advice leads from the first star to the open sea, and then stops" {
   voyage.steer(126.5)
   expect next(voyage, book, none) == Advice.hoist
   voyage.hoist_sail()
-  _ = voyage.advance(10.0)
+  _ = voyage.advance(10.0, [])
   expect next(voyage, book, none) == Advice.keep_lookout
-  _ = voyage.advance(20.0)
+  _ = voyage.advance(22.0, sailor.with_risings([4, 18, 25, 46]).known_stars())
   expect next(voyage, book, none) == Advice.close_in
   _ = book.add_island(:kavu)
   expect next(voyage, book, none) is none
@@ -24,6 +25,6 @@ test "a sailor who has missed the land isn't told to hold her course" {
   var voyage = Voyage()
   voyage.steer(180.0)
   voyage.hoist_sail()
-  _ = voyage.advance(80.0)
+  _ = voyage.advance(80.0, [])
   expect next(voyage, Notebook {}, none) == Advice.astray
 }

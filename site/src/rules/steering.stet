@@ -44,11 +44,11 @@ pub fn aid(voyage: Voyage, known: [KnownStar]) -> Aid? {
   }
 
   seen = try signs.sighting(voyage.place)
-  if angles.gap(seen.bearing, voyage.heading) <= sign_tolerance { :sign_of_land } else { none }
+  if angles.gap(seen.bearing, voyage.course) <= sign_tolerance { :sign_of_land } else { none }
 }
 
 fn is_on_line(id: StarId, voyage: Voyage) -> Bool {
   (star, latitude) = (stars.star(id), voyage.place.latitude)
-  directions.rises_near(star, latitude, voyage.heading, tolerance: star_tolerance)
-    or directions.rises_near(star, latitude, voyage.heading + 180.0, tolerance: star_tolerance)
+  directions.rises_near(star, latitude, voyage.course, tolerance: star_tolerance)
+    or directions.rises_near(star, latitude, voyage.course + 180.0, tolerance: star_tolerance)
 }

@@ -45,7 +45,7 @@ test "land itself gives her bearings, but its birds and its cloud don't" {
 test "a star is low as soon as she has watched it rise" (id: StarId, north: i8, tenths: u32) {
   var voyage = at_sea(F64(north % 70), 150.0, F64(tenths % 1_000_000) / 10.0, 90.0)
   voyage.watch(id, :rising)
-  if voyage.advance(100.0) is some(:seen(_)) { expect has_bearings(voyage, [alone(id)]) }
+  if voyage.advance(100.0, []) is some(:seen(_)) { expect has_bearings(voyage, [alone(id)]) }
 }
 
 // Here Ember is 5 degrees high, and rises at 87.7.

@@ -3,13 +3,21 @@ import json { Json }
 import ./angles
 import ./globe { Place }
 import ./islands { Island, reef_radius }
-import ./notebook { Note, Passage, Whereabouts }
+import ./notebook { KnownStar, Note, Passage, Whereabouts }
 import ./sky { Sky }
 import ./stars { StarId }
+import ./steering
 
 // These speeds are in degrees an hour.
 pub const boat_speed = 2.5
 const current_speed = 0.3
+
+// With nothing to steer by, the bow swings this many degrees an hour, as far as the widest swing.
+const swing_rate = 8.0
+const widest_swing = 40.0
+
+// How many degrees to starboard of the course the swell has put the bow.
+pub type Swing = F64 where 0.0 <= it <= widest_swing
 
 // A step this short can't jump a reef.
 const longest_step_hours = 0.04
@@ -31,7 +39,8 @@ pub type Event = anchored(Island) | seen(Note)
 pub type Voyage {
   pub readonly place: Place,
   pub readonly hours: F64,
-  pub readonly heading: F64 = facing_shore,
+  pub readonly course: F64 = facing_shore,
+  pub readonly swing: Swing = 0.0,
   pub readonly port: Island,
   pub readonly activity: Activity = :resting,
   pub readonly hours_sailed: F64 = 0.0,
@@ -40,7 +49,8 @@ pub type Voyage {
 }
   claim every pub method except [advance] { @last_anchored() == old @last_anchored() }
 
-pub Voyage is Json
+// A voyage from before the swell has only a heading, which is then both her course and her bow.
+pub Voyage is Json { course as "heading" }
 
 pub fn Voyage.new(port: Island = islands.home, hours: F64 = first_hour) -> Voyage {
   Voyage { place: port.anchorage(), hours, port }
@@ -54,6 +64,9 @@ pub proof fn only_place_and_time_make_the_sky(a: Voyage, b: Voyage) {
   claim identical(a.sky(), b.sky())
 }
 
+// Where the bow points.
+pub fn Voyage.heading(self) -> F64 { (@course + @swing).floor_mod(360.0) }
+
 pub fn Voyage.is_at_anchor(self) -> Bool { @place == @port.anchorage() }
 
 pub fn Voyage.last_anchored(self) -> Island {
@@ -62,14 +75,19 @@ pub fn Voyage.last_anchored(self) -> Island {
 
 // An order moves neither the boat nor the clock, and never interrupts a landfall.
 spec fn is_only_an_order(before: Voyage, after: Voyage) -> Bool {
-  identical(after, Voyage { ..before, heading: after.heading, activity: after.activity })
-    and (after.activity == :mooring) == (before.activity == :mooring)
+  identical(after, Voyage {
+    ..before,
+    course: after.course,
+    swing: after.swing,
+    activity: after.activity,
+  }) and (after.activity == :mooring) == (before.activity == :mooring)
 }
 
 pub fn Voyage.steer(edit self, heading: F64) {
   claim is_only_an_order(old self, self)
 
-  @heading = heading.floor_mod(360.0)
+  @course = heading.floor_mod(360.0)
+  @swing = 0.0
 }
 
 pub fn Voyage.hoist_sail(edit self) {
@@ -123,8 +141,8 @@ pub fn Voyage.turn_back(edit self) {
   self = Voyage(port: @port, hours: @hours + @place.distance_to(@port.anchorage()) / boat_speed)
 }
 
-// Lets some seconds of the player's time pass.
-pub fn Voyage.advance(edit self, seconds: F64) -> Event? {
+// Lets some seconds of the player's time pass. `known` has the stars that she has seen rise.
+pub fn Voyage.advance(edit self, seconds: F64, known: [KnownStar]) -> Event? {
   // The boat holds still while she rests or watches.
   claim if old @activity is :resting | :watching(_) { identical(@place, old @place) }
 
@@ -156,7 +174,7 @@ pub fn Voyage.advance(edit self, seconds: F64) -> Event? {
 
   match @activity {
     :resting => @hours += seconds / 90.0
-    :sailing => @sail(seconds * 0.3)
+    :sailing => @sail(seconds * 0.3, known)
     :mooring => return @moor(seconds * 0.4)
     :watching(watch) => return @keep_watch(watch, seconds)
   }
@@ -164,10 +182,19 @@ pub fn Voyage.advance(edit self, seconds: F64) -> Event? {
   none
 }
 
-fn Voyage.sail(edit self, hours: F64) {
+fn Voyage.sail(edit self, hours: F64, known: [KnownStar]) {
   var left = hours
   while left > 0.0 and @activity == :sailing {
-    @sail_one_step(min(left, longest_step_hours))
+    step = min(left, longest_step_hours)
+    @sail_one_step(step)
+
+    // This comes after the move, so that the bow agrees with what the helm says of the new place.
+    @swing = if steering.aid(self, known) is none {
+      min(@swing + swing_rate * step, widest_swing)
+    } else {
+      0.0
+    }
+
     left -= longest_step_hours
   }
 }
@@ -175,7 +202,8 @@ fn Voyage.sail(edit self, hours: F64) {
 fn Voyage.sail_one_step(edit self, hours: F64) {
   @hours += hours
   @hours_sailed += hours
-  next = @place.moved(@heading, boat_speed * hours).moved(current_at(@place), current_speed * hours)
+  next =
+    @place.moved(@heading(), boat_speed * hours).moved(current_at(@place), current_speed * hours)
   island = islands.nearest(next)
   distance = next.distance_to(island.place())
   if distance >= reef_radius {
@@ -186,7 +214,7 @@ fn Voyage.sail_one_step(edit self, hours: F64) {
     @port = island
     @activity = :mooring
   } else {
-    _ = @round_reef(@heading, hours)
+    _ = @round_reef(@heading(), hours)
   }
 }
 
@@ -201,7 +229,7 @@ fn Voyage.moor(edit self, hours: F64) -> Event? {
     return :anchored(@port)
   }
 
-  @heading = before.heading_to(@place)
+  @steer(before.heading_to(@place))
   none
 }
 

@@ -4,7 +4,7 @@ import tab
 import vectors { vec2 }
 import ../paint/canoe { Pose }
 import ../rules/angles
-import ../rules/notebook { Passage }
+import ../rules/notebook { KnownStar, Passage }
 import ../rules/signs
 import ../rules/stars { StarId }
 import ../rules/voyage { Activity, Event, Voyage }
@@ -25,7 +25,7 @@ pub var is_hurrying = false
 pub var save_count = 0
 
 // These two only shape the picture, which eases toward what the voyage says.
-pub var pose = Pose { heading: @voyage.heading, sail: 0.0 }
+pub var pose = Pose { heading: @voyage.heading(), sail: 0.0 }
 pub var drift = vec2(0.0, 0.0)
 
 pub live sky = @voyage.sky()
@@ -69,11 +69,11 @@ fn change(order: fn(edit Voyage)) {
   save()
 }
 
-pub fn advance(seconds: F64) -> Event? {
+pub fn advance(seconds: F64, known: [KnownStar]) -> Event? {
   was_open_sea = @sighting is none
   (hour, activity) = (@voyage.hours.floor(), @voyage.activity)
   pace = if @is_hurrying and @is_sailing { hurried_pace } else { 1.0 }
-  happened = @voyage.advance(pace * seconds)
+  happened = @voyage.advance(pace * seconds, known)
 
   // Saving every frame would be wasteful, so it's done on the hour, and by `hand_over`.
   if @voyage.hours.floor() != hour or @voyage.activity != activity { save() }
@@ -86,7 +86,7 @@ pub fn advance(seconds: F64) -> Event? {
 
 fn ease_pose(seconds: F64) {
   share = 1.0 - (-4.0 * seconds).exp()
-  @pose.heading += share * angles.turn(@pose.heading, @voyage.heading)
+  @pose.heading += share * angles.turn(@pose.heading, @voyage.heading())
   @pose.sail += share * ((if @is_sailing { 1.0 } else { 0.0 }) - @pose.sail)
   meters = seconds * @pose.sail * (if @is_hurrying { 14.0 } else { 5.0 })
   @drift += vec2(angles.sin(@pose.heading), angles.cos(@pose.heading)) * meters

@@ -4,7 +4,8 @@ import ../rules/constellations { Constellation, Line }
 import ../rules/notebook { Note, Notebook }
 import ../rules/voyage { Voyage }
 import ../sailor {
-  anchor_off_kavu, at_sea, embark, erase_everything, keep_as, shown, sketch, well_used_notebook,
+  anchor_off_kavu, at_sea, embark, erase_everything, keep_as, saved_voyage, shown, sketch,
+  well_used_notebook,
 }
 
 with test_tabs
@@ -33,7 +34,7 @@ test "a landfall that couldn't be saved still has its page, until she starts ove
 fn mooring_from_kavu(latitude: F64, longitude: F64) -> Voyage {
   var voyage = at_sea(latitude, longitude - 3.0, 20.0, 90.0, port: :kavu)
   voyage.hoist_sail()
-  while voyage.activity != :mooring { _ = voyage.advance(0.1) }
+  while voyage.activity != :mooring { _ = voyage.advance(0.1, []) }
   voyage
 }
 
@@ -191,4 +192,20 @@ test "a notebook and a voyage from before notes gave their hours open with all t
   expect shown(tab, ".rising-notes button") == "Ember of the Heron | the first star of the Heron"
   expect shown(tab, ".rising-notes span")
     == "Rose east (88°) at sea out of Kavu. | Rose southeast (127°) at Oruma."
+}
+
+test "a voyage from before the swell takes its bow as her course, and keeps her notebook whole" {
+  set_time_limit(3m)
+  tab = embark(book: full_notebook())
+  older_voyage = """
+    \{"place":\{"latitude":-50,"longitude":0},"hours":30,"heading":95,"port":"tessil",
+    "activity":"resting","hours_sailed":7.2,"is_clear":true,"earlier_port":"oruma"}
+    """
+  tab.store(:local, "voyage", older_voyage)
+  tab.reload()
+  tab.click("Hoist sail")
+  opened = saved_voyage(tab)
+  expect (opened.course, opened.heading(), opened.hours_sailed) == (95.0, 95.0, 7.2)
+  expect (opened.place.latitude, opened.place.longitude, opened.port) == (-50.0, 0.0, :tessil)
+  expect saved_notebook(tab) == full_notebook() and shown(tab, ".toast") == ""
 }

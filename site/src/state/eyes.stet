@@ -9,7 +9,7 @@ import ./boat
 // What her eyes are drawn to, until she looks somewhere else herself.
 pub type Interest = bow | land | star(StarId) | rising(StarId) | highest(StarId)
 
-pub var gaze = Gaze { bearing: boat.voyage.heading }
+pub var gaze = Gaze { bearing: boat.voyage.heading() }
 pub var chosen: StarId? = none
 var interest: Interest? = none
 
@@ -40,7 +40,7 @@ pub fn advance(seconds: F64) {
 
 fn wanted() -> Gaze? {
   match try @interest {
-    :bow => Gaze { bearing: boat.voyage.heading }
+    :bow => Gaze { bearing: boat.voyage.heading() }
     :land => Gaze { bearing: (try boat.sighting).bearing }
     :star(id) => toward_star(stars.star(id))
     :rising(id) => toward_rising(stars.star(id))

@@ -28,7 +28,8 @@ pub fn advance(seconds: F64, is_still: Bool) {
   // The voyage waits while she reads, or makes up her mind.
   if @is_help_open or questions.is_open { return }
   came_from = boat.last_anchored
-  match boat.advance(if boat.voyage.activity is :watching(_) { sweep } else { seconds }) {
+  passed = if boat.voyage.activity is :watching(_) { sweep } else { seconds }
+  match boat.advance(passed, book.known_stars) {
     some(:seen(note)) => book.add_note(note)
     some(:anchored(island)) => arrive(came_from, island)
     none => {}
@@ -87,8 +88,8 @@ pub fn steer(heading: F64) {
 }
 
 pub fn steer_by_eye() { steer(eyes.gaze.bearing) }
-pub fn steer_to_port() { steer(boat.voyage.heading - 5.0) }
-pub fn steer_to_starboard() { steer(boat.voyage.heading + 5.0) }
+pub fn steer_to_port() { steer(boat.voyage.heading() - 5.0) }
+pub fn steer_to_starboard() { steer(boat.voyage.heading() + 5.0) }
 
 pub action turn_back() {
   skip if running

@@ -16,7 +16,7 @@ pub view Situation() {
       " · "
       <span id="heading">
         if orders.has_bearings {
-          "Bow {words.bearing(boat.voyage.heading)}"
+          "Bow {words.bearing(boat.voyage.heading())}"
         } else {
           "Bearings lost"
         }
@@ -30,8 +30,8 @@ pub view Situation() {
         {words.steering_by(orders.aid, book.notebook)}
       </p>
     } else {
-      <Rising bearing={boat.voyage.heading} side="Ahead"/>
-      <Rising bearing={boat.voyage.heading + 180.0} side="Astern"/>
+      <Rising bearing={boat.voyage.heading()} side="Ahead"/>
+      <Rising bearing={boat.voyage.heading() + 180.0} side="Astern"/>
     }
     if not boat.voyage.is_at_anchor() and not boat.is_mooring {
       <button class="link" on.click={orders.turn_back()}>
@@ -55,7 +55,7 @@ view Rising(bearing: F64, side: Str) {
 pub view Lookout() {
   <div class="lookout" role="status">
     if boat.sighting is some(seen) and not boat.voyage.is_at_anchor() and not boat.is_mooring {
-      <span id="sign">{words.lookout(seen, boat.voyage.heading, book.notebook.found)}</span>
+      <span id="sign">{words.lookout(seen, boat.voyage.heading(), book.notebook.found)}</span>
       <button class="small" on.click={eyes.follow(:land)}><Icon name={icons.eye}/>"Look"</button>
     }
   </div>

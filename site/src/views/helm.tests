@@ -80,10 +80,10 @@ test "without her bearings she can still turn, steer by eye, read her notes and 
   set_time_limit(3m)
   tab = embark(book: knowing_ember(), voyage: at_sea(-40.0, 20.0, 22.0, 90.0))
   tab.click("Turn to starboard")
-  expect shown(tab, "#heading") == "Bearings lost" and saved_voyage(tab).heading == 95.0
+  expect shown(tab, "#heading") == "Bearings lost" and saved_voyage(tab).course == 95.0
   tab.press_in(css("canvas"), "right")
   tab.click("Steer where I look")
-  expect saved_voyage(tab).heading.round() == 101.0
+  expect saved_voyage(tab).course.round() == 101.0
   tab.click("Ember")
   expect shown(tab, ".sky-card li") == "Rose east (88°) at Oruma."
   for order in ["Lost? Turn back to Oruma", "Turn back"] { tab.click(order) }
@@ -130,4 +130,43 @@ test "the helm follows a constellation's new name, and loses its star once it's 
   for order in ["Forget the Egret", "Forget it"] { tab.click(order) }
   expect shown(tab, "#steering") == "Nothing to steer by"
     and shown(tab, "#heading") == "Bearings lost"
+}
+
+// Unhurried, 6.5 seconds are 1.95 hours. Hurried, a second is 1.2.
+test "the swell takes the bow from her course, and both are saved" {
+  set_time_limit(5m)
+  tab = embark(voyage: at_sea(-50.0, 0.0, 30.0, 90.0))
+  tab.click("Hoist sail")
+  expect shown(tab, "#heading") == "Bearings lost"
+    and shown(tab, "#steering") == "Nothing to steer by"
+  wait(6500ms)
+  tab.click("Lower sail")
+  expect saved_voyage(tab).heading().round() == 106.0
+  for order in ["Hoist sail", "Hurry"] { tab.click(order) }
+  wait(4s)
+  expect shown(tab, "#sailed") == "7 hours sailed"
+  tab.click("Lower sail")
+  wait(2s)
+  tab.reload()
+  expect (saved_voyage(tab).heading(), saved_voyage(tab).course) == (130.0, 90.0)
+  tab.click("Turn to port")
+  expect (saved_voyage(tab).heading(), saved_voyage(tab).course) == (125.0, 125.0)
+}
+
+// Ember rises ahead at about hour 24.3.
+test "after a reload, the bow comes back to her course as a star rises on it" {
+  set_time_limit(3m)
+  tab = embark(book: knowing_ember(), voyage: at_sea(-40.0, 20.0, 22.0, 90.0))
+  for order in ["Hoist sail", "Hurry"] { tab.click(order) }
+  wait(1500ms)
+  tab.reload()
+  wait(1500ms)
+  tab.set_reduced_motion(true)
+  for order in ["Ember", "Watch it rise"] { tab.click(order) }
+  wait(500ms)
+  expect shown(tab, "#heading") == "Bow east-southeast (104°)"
+  tab.click("Hoist sail")
+  wait(500ms)
+  expect shown(tab, "#heading") == "Bow east (90°)"
+    and shown(tab, "#steering") == "Steering by Ember"
 }

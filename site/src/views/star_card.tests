@@ -160,7 +160,7 @@ test "the sailor's eyes go to where a star rises or peaks in the boat's own wate
     tab.click(order)
     wait(500ms)
     tab.click("Steer where I look")
-    expect saved_voyage(tab).heading.round() == heading
+    expect saved_voyage(tab).course.round() == heading
   }
 }
 
@@ -170,7 +170,7 @@ test "tapping a star's name turns her eyes to where it stands now" {
   tab = card_of(21, at_sea(-10.0, 173.6, 12.0, 200.0))
   wait(500ms)
   tab.click("Steer where I look")
-  expect saved_voyage(tab).heading.round() == 55.0
+  expect saved_voyage(tab).course.round() == 55.0
 }
 
 // Star 21 is 78 degrees high, and her eyes put it somewhere on the canvas's middle line.
