@@ -243,6 +243,7 @@ dialog::backdrop { background: #02040c55 }
 
 .help { width: 40rem; max-width: 94vw }
 .help p { color: inherit }
+.help footer { position: sticky; bottom: 0; background: #0d1730; box-shadow: 0 0.6rem 0 1.2rem #0d1730 }
 .help dl { display: grid; grid-template-columns: repeat(auto-fit, minmax(15rem, 1fr)); gap: 0 2rem }
 
 .landfall { max-width: min(26rem, 92vw); margin-top: 6vh; text-align: center }

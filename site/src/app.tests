@@ -9,7 +9,7 @@ import ./sailor {
 
 with test_tabs
 
-test "the directions lead to Kavu, which earns a page with the way back" {
+test "the coach and the directions lead to Kavu, which earns a page with the way back" {
   set_time_limit(5m)
   tab = embark()
   expect tab.texts(css(".leg h3")) == ["To a rumored island", "To a rumored island"]
@@ -17,13 +17,41 @@ test "the directions lead to Kavu, which earns a page with the way back" {
   expect shown(tab, "#standing") == "Below the horizon" and tab.is_disabled("Join to others")
   tab.click("Watch it rise")
   expect becomes_true(8s, () => tab.is_visible("Steer for its rising"))
-  tab.click("Steer for its rising")
-  tab.click("Hoist sail")
+  tab.set_reduced_motion(true)
+  for (advice, star) in [
+    ("Learn the whole path", "the brilliant green star"),
+    ("Learn the whole path", "the proud amber star"),
+    ("Learn the whole path", "the lively amber star"),
+    ("You know the path", "the brilliant white star"),
+  ] {
+    expect shown(tab, ".coach").starts_with(advice)
+    for order in [star, "Watch it rise"] { tab.click(order) }
+    wait(500ms)
+  }
+
+  tab.set_reduced_motion(false)
+  for (advice, order) in [
+    ("steer for its rising.", "Steer for its rising"),
+    ("Hoist the sail.", "Hoist sail"),
+  ] {
+    expect shown(tab, ".coach").ends_with(advice)
+    tab.click(order)
+  }
+
+  expect shown(tab, "#heading") == "Bow southeast (127°)"
+  expect shown(tab, "#steering") == "Steering by the brilliant white star"
   tab.click("Hurry")
+  wait(4500ms)
+  expect shown(tab, "#steering") == "Nothing to steer by"
+    and shown(tab, "#heading") == "Bearings lost"
+  wait(1s)
+  expect shown(tab, "#steering") == "Steering by the brilliant green star"
+  expect shown(tab, "#heading") == "Bow southeast (127°)"
 
   // The first sign of land ends the hurry.
   expect becomes_true(10s, () => tab.attribute("Hurry", "aria-pressed") == "false")
   expect shown(tab, "#sign").starts_with("A cloud stands still")
+  expect shown(tab, ".coach").starts_with("A sign of land!")
   tab.click("Hurry")
   for _ in 0..6 {
     if not tab.is_visible("Look") { break }

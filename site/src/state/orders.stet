@@ -17,6 +17,7 @@ pub var landfall: Island? = none
 pub var is_help_open = false
 
 pub live aid = steering.aid(boat.voyage, book.known_stars)
+pub live is_adrift = boat.is_sailing and @aid is none
 pub live has_bearings = steering.has_bearings(boat.voyage, book.known_stars)
 
 pub fn show_help(is_shown: Bool) { @is_help_open = is_shown }

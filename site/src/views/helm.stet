@@ -26,7 +26,7 @@ pub view Situation() {
       }
     </p>
     if boat.is_sailing {
-      <p id="steering" class.adrift={orders.aid is none}>
+      <p id="steering" class.adrift={orders.is_adrift}>
         {words.steering_by(orders.aid, book.notebook)}
       </p>
     } else {

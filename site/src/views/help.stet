@@ -9,10 +9,12 @@ import ../state/orders
 import ../state/pencil
 
 pub view Coach() {
-  live next = advice.next(boat.voyage, book.notebook, eyes.chosen)
+  live next = advice.next(boat.voyage, book.notebook, book.known_stars, eyes.chosen)
 
   <div aria-live="polite">
-    if @next is some(step) and pencil.draft is none { <p class="coach">{step.sentence}</p> }
+    if @next is some(step) and (pencil.draft is none or orders.is_adrift) {
+      <p class="coach">{step.sentence}</p>
+    }
   </div>
 }
 
@@ -21,7 +23,19 @@ pub view Help() {
     <h2 tabindex="-1" autofocus>"How to find land"</h2>
     <p>
       <b>"A rising star is a compass. "</b>
-      "From one island, a star always comes up at the same place. Set your bow by it before you leave, and the boat holds that heading."
+      "From one island, a star always comes up at the same place. Your directions give a path of stars that rise in turn within 6° of your heading, or of dead astern. Watch each of them rise, and then leave as the first one rises again."
+    </p>
+    <p>
+      <b>"Steer by a low star. "</b>
+      "A star is low if you've seen it rise, and it's now visible, climbing and no more than 25° high, or 45° in one of your constellations. Your course is where you last put the bow. Under sail, the bow keeps to it while a low star rises within 10° of it or of its opposite, or a sign of land lies within 90° of it."
+    </p>
+    <p>
+      <b>"The swell pushes you to starboard. "</b>
+      "With nothing to steer by, the bow swings 8° for each hour sailed, hurried or not, up to 40°, and the boat goes where it points. It comes straight back once there's something to steer by, and stays put with the sail down."
+    </p>
+    <p>
+      <b>"You can lose your bearings. "</b>
+      "With no land in sight and no star low, you can't tell the bow's bearing or the points of the compass, or steer for a star's rising. You can still turn, steer by eye or turn back. Watch any star rise, and you have them again."
     </p>
     <p>
       <b>"An overhead star is a latitude. "</b>

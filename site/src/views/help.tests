@@ -1,0 +1,31 @@
+import test_tabs { css }
+import ../sailor { at_sea, embark, move_boat, shown, sketch }
+
+with test_tabs
+
+test "the coach explains the swell even while she's drawing, until the sail is down" {
+  set_time_limit(3m)
+  tab = embark()
+  sketch(tab, [21, 26])
+  move_boat(tab, at_sea(-50.0, 0.0, 30.0, 90.0))
+  expect shown(tab, ".coach") == ""
+  tab.click("Hoist sail")
+  expect shown(tab, ".coach").starts_with("With nothing to steer by, the swell pushes your bow")
+  tab.click("Lower sail")
+  expect shown(tab, ".coach") == ""
+}
+
+test "the help gives the rules for steering, and its way out stays in view" {
+  set_time_limit(3m)
+  tab = embark()
+  tab.resize(360, 640)
+  tab.click("Help")
+  for rule in ["path of stars", "25°", "45°", "10°", "90°", "8° for each hour", "40°", "bearings"] {
+    expect tab.has_text(css(".help"), rule)
+  }
+
+  way_out = tab.bounding_box("Back to the boat")
+  expect way_out.y + way_out.height < 640.0
+  tab.click("Back to the boat")
+  expect tab.count(css("dialog")) == 0
+}
