@@ -3,6 +3,7 @@
 import browser
 import vectors { Vec3, vec3 }
 import ../rules/angles { cos, sin }
+import ../rules/signs { Sighting }
 import ../rules/sky { Direction }
 import ./brush { Brush, Color, ramp, rgb }
 import ./sea
@@ -13,15 +14,17 @@ pub data Pose { heading: F64, sail: F64 }
 data Canoe { brush: Brush, pose: Pose }
 
 const half_length = 6.0
+const solid_matting = 0.72
+const sheer_matting = 0.12
 const lantern = vec3(-0.42, 3.9, 1.28)
 const lamplight = rgb(255.0, 176.0, 92.0)
 
-pub fn paint_canoe(brush: Brush, pose: Pose) {
+pub fn paint_canoe(brush: Brush, pose: Pose, sighting: Sighting?) {
   canoe = Canoe { brush, pose }
   canoe.paint_outrigger()
   canoe.paint_hull()
   canoe.paint_paddle()
-  canoe.paint_sail()
+  canoe.paint_sail(sighting)
   canoe.paint_lantern()
 }
 
@@ -131,7 +134,16 @@ fn Canoe.sail_at(self, across: F64, up: F64) -> Vec3<F64> {
   deck_at(1.0, 4.5) + vec3(reach * sin(lean), 0.3 * belly * up, reach * cos(lean))
 }
 
-fn Canoe.paint_sail(self) {
+// The matting turns sheer before a sign of land can pass behind it. The sail's middle is 25 degrees
+// to starboard, and terns fly as much as 45 wide of their island.
+fn Canoe.matting_alpha(self, sighting: Sighting?) -> F64 {
+  seen = sighting else return solid_matting
+  clearance = ramp(angles.gap(@pose.heading + 25.0, seen.bearing), 60.0, 80.0)
+  solid_matting - (solid_matting - sheer_matting) * (1.0 - clearance) * @pose.sail
+}
+
+fn Canoe.paint_sail(self, sighting: Sighting?) {
+  alpha = @matting_alpha(sighting)
   matting = @brush.by_light(rgb(112.0, 80.0, 62.0), rgb(214.0, 150.0, 110.0))
   for i in 0..10 {
     (left, right) = (F64(i) / 10.0, F64(i + 1) / 10.0)
@@ -139,10 +151,13 @@ fn Canoe.paint_sail(self) {
     strip = heights.map(up => @sail_at(left, up)) + heights.map(up => @sail_at(right, 1.0 - up))
     @brush.shape(
       strip.map(corner => @seen(corner)),
-      (matting * (1.0 - 0.12 * F64(i % 2))).css(alpha: 0.72),
+      (matting * (1.0 - 0.12 * F64(i % 2))).css(alpha: alpha),
     )
   }
 
+  // The hem keeps the sail's shape while its matting is sheer.
+  hem = List.filled_by(11, i => @seen(@sail_at(F64(i) / 10.0, 1.0)))
+  @brush.line(hem, matting.css(alpha: solid_matting), 1.5)
   for edge in [0.0, 1.0] { @pole(@sail_at(edge, 0.0), @sail_at(edge, 1.04), 0.04) }
 }
 

@@ -43,7 +43,7 @@ pub fn Scene.paint(self, brush: Brush, book: Notebook) {
   sea.paint_ripples(brush, @drift)
   sea.paint_reflections(brush)
   ice.paint_ice(brush, @latitude, @drift)
-  canoe.paint_canoe(brush, @pose)
+  canoe.paint_canoe(brush, @pose, @sighting)
   if @has_bearings { marks.paint_compass(brush, book, @latitude) }
 }
 
