@@ -29,12 +29,15 @@ fn label(brush: Brush, text: Str, at: Point, lower: F64, color: Str, size: Int =
   brush.pen.fill_text(text, at.x, at.y + lower)
 }
 
-fn outline(brush: Brush, text: Str, at: Point, lower: F64) {
-  set_font(brush, 14)
+// Large white letters with a thin dark edge can be read on ice, on water and across both.
+fn outlined_label(brush: Brush, text: Str, at: Point, lower: F64) {
+  size = 19
+  set_font(brush, size)
   brush.pen.text_align = :center
   brush.pen.stroke_style = deep_water
-  brush.pen.line_width = 5
+  brush.pen.line_width = 2.5
   brush.pen.stroke_text(text, at.x, at.y + lower)
+  label(brush, text, at, lower, "white", size: size)
 }
 
 fn ring(brush: Brush, direction: Direction, radius: F64, color: Str) {
@@ -71,8 +74,12 @@ pub fn paint_compass(brush: Brush, book: Notebook, latitude: Latitude) {
   is_outlined = ice.is_in_sight(latitude)
   for quarter in [0.0, 90.0, 180.0, 270.0] {
     if brush.camera.on_screen(toward(quarter, 0.0)) is some(at) {
-      if is_outlined { outline(brush, words.compass(quarter), at, 24.0) }
-      label(brush, words.compass(quarter), at, 24.0, mist)
+      word = words.compass(quarter)
+      if is_outlined {
+        outlined_label(brush, word, at, 24.0)
+      } else {
+        label(brush, word, at, 24.0, mist)
+      }
     }
   }
 

@@ -218,3 +218,13 @@ test "the horizon is bare without her bearings, and has its words and marks as a
     expect (differences(letters[1..], letters[..25]) >= 4) == has_bearings
   }
 }
+
+// The first hour is a winter night there, and the second a summer morning. Even sunlit snow has
+// less light than 720.
+test "near the ice, a compass word has white letters with a thin dark edge" {
+  set_time_limit(3m)
+  fix = Fix { latitude: 69.9, longitude: 0.0, hours: each(1446.0, 482.0), heading: 20.0 }
+  tab = still_view(fix, book: with_bearings())
+  letters = scan(tab, fix.pixel(Sight { bearing: 0.0, altitude: 0.0 }).moved(0.0, 24.0))[10..50]
+  expect letters.count(each => each > 720) >= 4 and 4 <= letters.count(each => each < 200) <= 20
+}
