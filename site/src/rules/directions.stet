@@ -80,7 +80,27 @@ pub fn Leg.path(self) -> List<Star> {
   [guide] + @followers(guide, stars.catalog)
 }
 
+spec fn Leg.follows(self, guide: Star, star: Star) -> Bool {
+  latitude = @from.place().latitude
+  star.id != guide.id
+    and star.magnitude <= 200
+    and sky.rising_bearing(star, latitude) is some(rising)
+    and angles.gap(rising, if @side == :ahead { @heading } else { @heading - 180.0 }) <= 6.0
+    and sky.hours_between_risings(guide, star, latitude) is some(later)
+    and later <= @hours()
+}
+
 fn Leg.followers(self, guide: Star, candidates: [Star]) -> List<Star> {
+  claim every star in result {
+    @follows(guide, star) and any each in candidates { identical(each, star) }
+  }
+
+  claim every star in candidates {
+    if @follows(guide, star) {
+      any each in result { identical(each, star) }
+    }
+  }
+
   latitude = @from.place().latitude
   candidates
     .filter(

@@ -101,6 +101,15 @@ pub fn Notebook.compass_stars(self) -> List<StarId> {
 pub data KnownStar { id: StarId, is_in_constellation: Bool }
 
 pub fn Notebook.known_stars(self) -> List<KnownStar> {
+  claim every star: StarId {
+    result.any(known => known.id == star)
+      == any note in @notes { note.star == star and note.passage == :rising }
+  }
+
+  claim every known in result {
+    known.is_in_constellation == any each in @constellations.all { each.has(known.id) }
+  }
+
   @compass_stars()
     .map(id => KnownStar { id, is_in_constellation: @constellations.holding(id) is not none })
 }
@@ -160,11 +169,14 @@ const epithets = [
   "sleepy", "wistful", "secret", "small", "frail", "timid", "weary",
 ]
 
-pub fn description(id: StarId) -> Text {
-  star = stars.star(id)
-  if not star.is_bright() { return "a faint {star.tint.name} star" }
-  brighter = stars.catalog[..id].count(other => other.tint == star.tint)
+// The bright stars come first in the catalog, so this list goes by their ids.
+const bright_descriptions: List<Text> = stars.catalog.filter(star => star.is_bright()).map(star => {
+  brighter = stars.catalog[..star.id].count(other => other.tint == star.tint)
   "the {epithets[brighter]} {star.tint.name} star"
+})
+
+pub fn description(id: StarId) -> Text {
+  bright_descriptions.get(id) else "a faint {stars.star(id).tint.name} star"
 }
 
 pub proof fn renaming_reaches_every_star(

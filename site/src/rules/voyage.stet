@@ -49,6 +49,11 @@ pub type Voyage {
 }
   claim every pub method except [advance] { @last_anchored() == old @last_anchored() }
 
+  // Working the sail and starting a watch move neither her course nor the bow.
+  claim every pub method except [advance, steer, turn_back] {
+    identical(@course, old @course) and identical(@swing, old @swing)
+  }
+
 // A voyage from before the swell has only a heading, which is then both her course and her bow.
 pub Voyage is Json { course as "heading" }
 
@@ -85,6 +90,7 @@ spec fn is_only_an_order(before: Voyage, after: Voyage) -> Bool {
 
 pub fn Voyage.steer(edit self, heading: F64) {
   claim is_only_an_order(old self, self)
+  claim identical(@course, heading.floor_mod(360.0)) and @swing == 0.0
 
   @course = heading.floor_mod(360.0)
   @swing = 0.0
@@ -134,7 +140,7 @@ pub fn Voyage.turn_back(edit self) {
   claim if old @activity == :mooring {
     identical(self, old self)
   } else {
-    identical(@place, @port.anchorage())
+    identical(@place, @port.anchorage()) and @swing == 0.0
   }
 
   if @activity == :mooring { return }
@@ -145,6 +151,22 @@ pub fn Voyage.turn_back(edit self) {
 pub fn Voyage.advance(edit self, seconds: F64, known: [KnownStar]) -> Event? {
   // The boat holds still while she rests or watches.
   claim if old @activity is :resting | :watching(_) { identical(@place, old @place) }
+
+  // Time changes her course only in a landfall, and with the sail down it leaves the bow alone.
+  claim if old @activity == :mooring { @swing == 0.0 } else { identical(@course, old @course) }
+  claim if old @activity is :resting | :watching(_) { identical(@swing, old @swing) }
+
+  // The bow leaves her course only under sail with nothing to steer by.
+  claim @swing == 0.0
+    or identical(@swing, old @swing)
+    or (old @activity == :sailing and steering.aid(self, known) is none)
+
+  // After any sailing, the bow is on her course if she has something to steer by.
+  claim if old @activity == :sailing
+      and seconds * 0.3 > 0.0
+      and steering.aid(self, known) is not none {
+    @swing == 0.0
+  }
 
   // Reaching another island starts a landfall, which ends only at its anchorage, and is then told.
   claim if @port != old @port { @activity == :mooring }
