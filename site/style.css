@@ -225,6 +225,7 @@ canvas:focus-visible + .aim {
 .leg ol { margin: 0; padding: 0; list-style: none }
 .notebook .leg li { margin: 0 }
 .path-star { display: flex; align-items: baseline; justify-content: space-between; gap: 0.5rem }
+.path-star .star-link { flex: 0 1 auto; min-width: 0; white-space: normal }
 .path-star small { flex: none; color: var(--muted-foreground); font-style: italic }
 .path-star.seen small { color: #176b48; font-style: normal; font-weight: bold }
 .path-star.seen small::before { content: "✓ " / "" }

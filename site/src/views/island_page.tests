@@ -88,3 +88,16 @@ test "a path uses her names, and counts a rising that she saw anywhere" with tes
   tab.click("the first star of the Eel")
   expect shown(tab, ".sky-card h3") == "The first star of the Eel"
 }
+
+test "a long name wraps, and leaves room to show that its star was seen" with test_tabs {
+  set_time_limit(3m)
+  var known = well_used_notebook()
+  known.constellations.rename("the Heron", "the Heron Who Waits for the Tide")
+  tab = embark(book: known)
+  for width in [1280, 320] {
+    tab.resize(width, 800)
+    mark = tab.bounding_box(css(".seen small"))
+    expect mark.x + mark.width <= F64(width)
+      and not mark.overlaps(tab.bounding_box(css(".seen button")))
+  }
+}
