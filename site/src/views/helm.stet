@@ -29,7 +29,7 @@ pub view Situation() {
       <p id="steering" class.adrift={orders.is_adrift}>
         {words.steering_by(orders.aid, book.notebook)}
       </p>
-    } else {
+    } else if orders.has_bearings {
       <Rising bearing={boat.voyage.heading()} side="Ahead"/>
       <Rising bearing={boat.voyage.heading() + 180.0} side="Astern"/>
     }

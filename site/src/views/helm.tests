@@ -43,10 +43,11 @@ test "the signs of land fade astern, and a lost sailor can turn back" {
 }
 
 // The white star 21 and the fainter amber star 79 rise at 60 and 58 from Oruma, at 62 and 61 from
-// Kavu, and at 43.2 and 40.4 from latitude 50.
+// Kavu, and at 43.2 and 40.4 from latitude 50. Star 69 rises far from them, and is low enough to
+// give her bearings.
 test "the helm names the brightest noted star that rises ahead or astern in the boat's own waters" {
   set_time_limit(3m)
-  tab = embark(book: with_risings([79, 21]))
+  tab = embark(book: with_risings([79, 21, 69]))
   for (latitude, heading, expected) in [
     (22.0, 59.0, "Ahead rises the lively white star"),
     (50.0, 59.0, ""),
@@ -88,6 +89,19 @@ test "without her bearings she can still turn, steer by eye, read her notes and 
   expect shown(tab, ".sky-card li") == "Rose east (88°) at Oruma."
   for order in ["Lost? Turn back to Oruma", "Turn back"] { tab.click(order) }
   expect shown(tab, "#heading") == "Bow west (270°)" and tab.is_visible("Steer for its rising")
+}
+
+test "nothing is said to rise ahead or astern until she has her bearings again" {
+  set_time_limit(3m)
+  (bow, rising) = each((90.0, "Ahead rises Ember"), (270.0, "Astern rises Ember"))
+  tab = embark(book: knowing_ember(), voyage: at_sea(-40.0, 20.0, 22.0, bow))
+  expect (shown(tab, "#heading"), shown(tab, ".rising")) == ("Bearings lost", "")
+  for order in ["Ember", "Watch it rise"] { tab.click(order) }
+  expect becomes_true(8s, () => {
+    is_over = tab.is_visible("Resting at sea")
+    expect shown(tab, ".rising") == if is_over { rising } else { "" }
+    is_over
+  })
 }
 
 // Ember is 5 degrees high, and rises at 88.
