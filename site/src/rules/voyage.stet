@@ -4,6 +4,7 @@ import ./angles
 import ./globe { Place }
 import ./islands { Island, reef_radius }
 import ./notebook { KnownStar, Note, Passage, Whereabouts }
+import ./runs { Run }
 import ./sky { Sky }
 import ./stars { StarId }
 import ./steering
@@ -29,7 +30,8 @@ const watch_overrun = 1e-8
 const first_hour = 7.1
 const facing_shore = 270.0
 
-pub data Watch { star: StarId, passage: Passage, until: F64 }
+// A run is kept only in its current watch, so whatever ends that watch ends the whole run.
+pub data Watch { star: StarId, passage: Passage, until: F64, run: Run? = none }
 pub type Activity = resting | sailing | mooring | watching(Watch)
 pub type Event = anchored(Island) | seen(Note)
 
@@ -112,8 +114,23 @@ pub fn Voyage.rest(edit self) {
 pub fn Voyage.watch(edit self, star: StarId, passage: Passage) {
   claim is_only_an_order(old self, self)
 
+  @wait_for(star, passage, none)
+}
+
+// Lowers the sail and begins a run. It does nothing if there's no star to wait for here.
+pub fn Voyage.watch_path(edit self, take run: Run) {
+  claim is_only_an_order(old self, self)
+
+  if run.next_star(self) is some(star) { @wait_for(star, :rising, run) }
+}
+
+fn Voyage.wait_for(edit self, star: StarId, passage: Passage, take run: Run?) {
   wait = @hours_until(star, passage) else return
-  @begin(:watching(Watch { star, passage, until: @hours + wait + watch_overrun }))
+  @begin(:watching(Watch { star, passage, until: @hours + wait + watch_overrun, run }))
+}
+
+pub fn Voyage.run(self) -> Run? {
+  if @activity is :watching(watch) { watch.run } else { none }
 }
 
 // Returns none if it never happens here, or if the sea or the daylight would hide it.
@@ -270,7 +287,14 @@ fn Voyage.keep_watch(edit self, watch: Watch, seconds: F64) -> Event? {
   @hours = min(@hours + seconds * pace, watch.until)
   if @hours < watch.until { return none }
   @activity = :resting
+  if watch.run is some(run) { @go_on(run.without(watch.star), watch.star) }
   :seen(@observe(watch))
+}
+
+// The next watch begins at the moment that the last one ends, so no star can slip up between them.
+// A guide that has only just risen isn't waited for again.
+fn Voyage.go_on(edit self, take run: Run, risen: StarId) {
+  if run.next_star(self) is some(star) and star != risen { @wait_for(star, :rising, run) }
 }
 
 // A note records what the sky shows at this moment.

@@ -98,6 +98,7 @@ test "no order interrupts a landfall" {
   voyage.rest()
   voyage.hoist_sail()
   voyage.watch(17, :rising)
+  voyage.watch_path(Run(directions.leg(:oruma, :kavu), []))
   voyage.turn_back()
   expect voyage.play() == Event.anchored(:kavu)
 }
