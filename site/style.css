@@ -230,6 +230,9 @@ canvas:focus-visible + .aim {
 .path-star.seen small { color: #176b48; font-style: normal; font-weight: bold }
 .path-star.seen small::before { content: "✓ " / "" }
 
+.watch-path { margin: 0.35rem 0 0.45rem }
+.watch-path button { width: 100%; border: 1px solid; background: #fff4; color: var(--rust) }
+
 .notebook [role="tabpanel"] { display: grid; gap: 0.6rem; margin: 0; padding: 0 }
 .notebook [role="tabpanel"] > section:first-child { border: 0 }
 .notebook li { margin-top: 0.3rem }

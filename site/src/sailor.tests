@@ -132,6 +132,13 @@ pub fn knowing_ember() -> Notebook {
   known
 }
 
+// The button that watches the path of a page's first leg, or its second, and so on.
+pub fn path_button(leg: Int) -> Text { css(".leg:nth-of-type({leg}) .watch-path button") }
+
+pub fn saved_notebook(tab: BrowserTab) -> Notebook {
+  json.decode<Notebook>(tab.stored(:local, "notebook") else "")
+}
+
 // Each order saves the exact place, time and course.
 pub fn saved_voyage(tab: BrowserTab) -> Voyage {
   json.try_decode<Voyage>(tab.stored(:local, "voyage") else "") else panic("no voyage was saved")

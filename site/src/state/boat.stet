@@ -5,6 +5,7 @@ import vectors { vec2 }
 import ../paint/canoe { Pose }
 import ../rules/angles
 import ../rules/notebook { KnownStar, Passage }
+import ../rules/runs { Run }
 import ../rules/signs
 import ../rules/stars { StarId }
 import ../rules/voyage { Activity, Event, Voyage }
@@ -105,6 +106,8 @@ pub fn toggle_hurry() { @is_hurrying = @is_sailing and not @is_hurrying }
 pub fn turn_back() { change(it => it.turn_back()) }
 
 pub fn watch(star: StarId, passage: Passage) { change(it => it.watch(star, passage)) }
+
+pub fn watch_path(run: Run) { change(it => it.watch_path(copy run)) }
 
 pub fn stop_watching() {
   if @voyage.activity is :watching(_) { rest() }

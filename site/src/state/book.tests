@@ -1,10 +1,10 @@
 import json
-import test_tabs { BrowserTab, becomes_true, css, wait }
+import test_tabs { becomes_true, css, wait }
 import ../rules/constellations { Constellation, Line }
 import ../rules/notebook { Note, Notebook }
 import ../rules/voyage { Voyage }
 import ../sailor {
-  anchor_off_kavu, at_sea, embark, erase_everything, keep_as, saved_voyage, shown, sketch,
+  anchor_off_kavu, at_sea, embark, erase_everything, keep_as, saved_notebook, saved_voyage, shown, sketch,
   well_used_notebook,
 }
 
@@ -95,10 +95,6 @@ fn full_notebook() -> Notebook {
   older = Note { star: 24, passage: :highest, degrees: -13.2, whereabouts: :out_of(:oruma) }
   known.notes += [older, Note { ..older, passage: :rising, degrees: 88.2, hours_sailed: 3.0 }]
   known
-}
-
-fn saved_notebook(tab: BrowserTab) -> Notebook {
-  json.decode<Notebook>(tab.stored(:local, "notebook") else "")
 }
 
 test "finding an island adds its page, and leaves all the rest" {

@@ -2,6 +2,7 @@
 import ../rules/directions { Side }
 import ../rules/islands { Island }
 import ../rules/notebook { Passage }
+import ../rules/runs { Run }
 import ../rules/sky
 import ../rules/stars { StarId }
 import ../rules/steering
@@ -20,6 +21,9 @@ pub live aid = steering.aid(boat.voyage, book.known_stars)
 pub live is_adrift = boat.is_sailing and @aid is none
 pub live has_bearings = steering.has_bearings(boat.voyage, book.known_stars)
 
+// A watch is kept only for the chosen star.
+tested claim if boat.voyage.activity is :watching(current) { eyes.chosen == current.star }
+
 pub fn show_help(is_shown: Bool) { @is_help_open = is_shown }
 
 // For someone who asks for less motion, a wait and a turn of the head are over at once.
@@ -31,7 +35,10 @@ pub fn advance(seconds: F64, is_still: Bool) {
   came_from = boat.last_anchored
   passed = if boat.voyage.activity is :watching(_) { sweep } else { seconds }
   match boat.advance(passed, book.known_stars) {
-    some(:seen(note)) => book.add_note(note)
+    some(:seen(note)) => {
+      book.add_note(note)
+      follow_run()
+    }
     some(:anchored(island)) => arrive(came_from, island)
     none => {}
   }
@@ -75,6 +82,19 @@ pub fn choose(star: StarId?) {
 pub fn watch(star: StarId, passage: Passage) {
   boat.watch(star, passage)
   eyes.follow(if passage == :rising { :rising(star) } else { :highest(star) })
+}
+
+pub fn watch_path(run: Run) {
+  boat.watch_path(run)
+  follow_run()
+}
+
+// Chooses the star that a run has come to. This doesn't go through `choose`, which would end it.
+fn follow_run() {
+  if boat.voyage.activity is :watching(current) and current.run is not none {
+    eyes.choose(current.star)
+    eyes.follow(:rising(current.star))
+  }
 }
 
 pub fn steer_by_star(star: StarId, side: Side) {

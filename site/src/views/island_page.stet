@@ -2,10 +2,12 @@
 import ../paint/skyline
 import ../rules/directions { Leg }
 import ../rules/islands { Island }
+import ../rules/runs { Run }
 import ../rules/stars { StarId }
 import ../rules/words
 import ../state/boat
 import ../state/book
+import ../state/orders
 import ./star_link { StarLink }
 
 pub view IslandPages() {
@@ -75,11 +77,31 @@ view Directions(leg: Leg) {
         for star in @followers { <li><PathStar id={star.id}/></li> }
       </ol>
     }
+    <WatchPath leg={leg}/>
     <p>{words.course(leg)}</p>
     if leg.overhead is some(star) {
       <p>"The land lies under the path of " <StarLink id={star.id}/></p>
     }
   </section>
+}
+
+view WatchPath(leg: Leg) {
+  live fresh_run = Run(leg, book.compass_stars)
+  live has_star = @fresh_run.next_star(boat.voyage) is not none
+  live is_waiting = boat.voyage.run() is some(run) and run.from == leg.from and run.to == leg.to
+
+  <div class="watch-path">
+    <button
+      class="small"
+      disabled={boat.is_mooring or not @has_star}
+      on.click={if @is_waiting { boat.stop_watching() } else { orders.watch_path(@fresh_run) }}
+    >
+      if @is_waiting { "Stop waiting" } else { "Watch this path rise" }
+    </button>
+    if not @has_star {
+      <p class="aside">"No star that you'd wait for rises in these waters."</p>
+    }
+  </div>
 }
 
 view PathStar(id: StarId) {

@@ -46,7 +46,7 @@ test "every page, read far out at sea, names stars that suit its own island" wit
       expect named[2 * i + 1].declination.is_near(to.latitude, 2.0)
       path = tab.texts(css(".leg:nth-of-type({i + 1}) .path-star button"))
       expect path.map(name => star_named(name)) == directions.leg(from, to).path()
-      expect legs[i].contains("and leave as it rises.")
+      expect legs[i].contains("and leave as it rises.") and legs[i].contains("Watch this path rise")
       legs_read += 1
     }
   }
@@ -62,7 +62,7 @@ test "a first visit's paths have no two stars alike, and show only what she has 
 
   // Each path is followed by the star over its island, and star 17 also passes over Oruma.
   ids: List<StarId> = [17, 7, 53, 70, 55, 41, 34, 4, 18, 25, 46, 24, 17]
-  names = tab.texts(css(".island-page button"))
+  names = tab.texts(css(".island-page .star-link"))
   expect names == ids.map(id => Notebook {}.star_name(id)) and Set.of(names).size == 12
   expect tab.texts(css(".path-star small")) == List.filled(10, "not yet seen")
   tab.click("the brilliant green star")
