@@ -11,6 +11,10 @@ pub type Interest = bow | land | star(StarId) | rising(StarId) | highest(StarId)
 
 pub var gaze = Gaze { bearing: boat.voyage.heading() }
 pub var chosen: StarId? = none
+
+// Whether she's typing a name on the chosen star's card.
+pub var is_naming = false
+
 var interest: Interest? = none
 
 // Turns the view so that the sky stays under the pointer.
@@ -23,9 +27,12 @@ pub fn drag(motion: Motion, camera: Camera) {
 
 // The view holds still, so that it doesn't go on trailing a star that's no longer chosen.
 pub fn choose(star: StarId?) {
+  if star != @chosen { @is_naming = false }
   @chosen = star
   @interest = none
 }
+
+pub fn set_naming(is_open: Bool) { @is_naming = is_open }
 
 pub fn follow(subject: Interest) { @interest = subject }
 

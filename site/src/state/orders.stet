@@ -32,6 +32,9 @@ pub fn advance(seconds: F64, is_still: Bool) {
 
   // The voyage waits while she reads, or makes up her mind.
   if @is_help_open or questions.is_open { return }
+
+  // A run would take the card away as she typed on it, and her next letters would sail the boat.
+  if eyes.is_naming and boat.voyage.run() is not none { return }
   came_from = boat.last_anchored
   passed = if boat.voyage.activity is :watching(_) { sweep } else { seconds }
   match boat.advance(passed, book.known_stars) {
@@ -85,6 +88,7 @@ pub fn watch(star: StarId, passage: Passage) {
 }
 
 pub fn watch_path(run: Run) {
+  eyes.set_naming(false)
   boat.watch_path(run)
   follow_run()
 }

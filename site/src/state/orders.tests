@@ -143,6 +143,21 @@ test "another watch takes a run's place, but turning the bow doesn't end it" {
   expect shown(tab, ".seen button") == names(seen)
 }
 
+test "a run waits while she types a star's name, but not for a form that was open before it" {
+  set_time_limit(3m)
+  tab = embark()
+  for order in [names([4]), "Name this star", path_button(2)] { tab.click(order) }
+  expect becomes_true(4s, () => card(tab) == names([18]))
+  tab.click("Name this star")
+  tab.set_reduced_motion(true)
+  tab.type("Star's name", "Sea")
+  wait(1500ms)
+  expect tab.value("Star's name") == "Sea" and shown(tab, ".seen button") == names([4])
+  sailor.keep_as(tab, "Seaweed")
+  expect becomes_true(4s, () => tab.is_visible("At anchor off Oruma"))
+  expect shown(tab, ".seen button") == "{names([4])} | Seaweed | {names([25, 46])}"
+}
+
 // Star 18 rises at 131.5, and star 4 at 126.5. Each steering order draws her eyes to the bow.
 test "her eyes go to each star's rising in turn" {
   set_time_limit(3m)

@@ -7,12 +7,12 @@ import ../rules/stars { StarId }
 import ../rules/words
 import ../state/boat
 import ../state/book
+import ../state/eyes
 import ../state/orders
 import ../state/pencil
 import ./name_form { NameForm }
 
 pub view StarCard(id: StarId) {
-  var is_naming = false
   live star = stars.star(id)
 
   <section class="sky-card" aria-label="Chosen star" tabindex="-1">
@@ -30,10 +30,10 @@ pub view StarCard(id: StarId) {
         }
       }
     </ul>
-    if @is_naming {
-      <Naming id={id} on.done={@is_naming = false}/>
+    if eyes.is_naming {
+      <Naming id={id} on.done={eyes.set_naming(false)}/>
     } else {
-      <Choices id={id} on.naming={@is_naming = true}/>
+      <Choices id={id} on.naming={eyes.set_naming(true)}/>
     }
     if words.hindrance(boat.voyage, @star) is some(reason) { <p class="aside">{reason}</p> }
   </section>
