@@ -9,9 +9,10 @@ import ./steering
 import ./voyage { Voyage }
 
 pub table Advice | sentence: Str {
-  pick_guide     | "Drag to look around. Your directions give a path of stars to steer by: tap the first one's name."
+  pick_guide     | "Drag to look around. Your directions give a path of stars to steer by: tap “Watch this path rise” to learn it."
   watch_star     | "This star is on your path. Watch it rise, to learn where it leaves the sea."
-  learn_path     | "Learn the whole path before you leave. Tap the next of its stars that's not yet seen."
+  learn_path     | "Learn the whole path before you leave. In your directions, “Watch this path rise” waits for each star that's not yet seen."
+  await_run      | "Each star of the path is noted as it rises. The wait ends as its first star comes up, which is the time to leave."
   await_guide    | "You know the path. Watch its first star rise again, so that you can leave as it rises."
   steer          | "The path's first star is rising. Choose it, and steer for its rising."
   hoist          | "The bow is on your star's bearing. Hoist the sail."
@@ -64,6 +65,7 @@ fn Lesson.new(leg: Leg, course: F64, known: [KnownStar]) -> Lesson {
 }
 
 fn before_leaving(voyage: Voyage, book: Notebook, known: [KnownStar], chosen: StarId?) -> Advice {
+  if voyage.run() is not none { return :await_run }
   lessons = directions.page(voyage.port, book.found).map(leg => Lesson(leg, voyage.course, known))
 
   // She means the leg whose star she has chosen, or that she's steering for, or has nearly learned.

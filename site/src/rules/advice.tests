@@ -1,4 +1,5 @@
 import ../sailor { at_sea, with_risings }
+import ./runs { Run }
 
 fn advised(voyage: Voyage, book: Notebook, chosen: StarId? = none) -> Advice? {
   next(voyage, book, book.known_stars(), chosen)
@@ -40,6 +41,18 @@ test "advice leads from the first star, along its path, to the open sea, and the
   expect advised(voyage, book) is none
   expect advised(Voyage(port: :kavu), book) == Advice.join
   expect advised(Voyage(port: :wend), Notebook { found: islands.Island.all }) == Advice.go_home
+}
+
+test "during a run she's told to wait, and as it ends, to steer" {
+  var voyage = Voyage(), book = Notebook {}
+  voyage.watch_path(Run(directions.leg(:oruma, :kavu), []))
+  for star in [4, 18, 25, 46, 4] {
+    expect advised(voyage, book, chosen: star) == Advice.await_run
+    some(:seen(note)) = voyage.advance(100.0, []) else panic("it rises")
+    book.add_note(note)
+  }
+
+  expect advised(voyage, book, chosen: 4) == Advice.steer
 }
 
 // At rest, an hour takes 90 seconds.

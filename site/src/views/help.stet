@@ -26,6 +26,10 @@ pub view Help() {
       "From one island, a star always comes up at the same place. Your directions give a path of stars that rise in turn within 6° of your heading, or of dead astern. Watch each of them rise, and then leave as the first one rises again."
     </p>
     <p>
+      <b>"One tap watches a whole path. "</b>
+      "In your directions, “Watch this path rise” lowers the sail, notes each of its stars that you haven't seen rise, and ends as the first one comes up. Steering and hoisting the sail are left to you. “Stop waiting” ends it early, and keeps the notes so far."
+    </p>
+    <p>
       <b>"Steer by a low star. "</b>
       "A star is low if you've seen it rise, and it's now visible, climbing and no more than 25° high, or 45° in one of your constellations. Your course is where you last put the bow. Under sail, the bow keeps to it while a low star rises within 10° of it or of its opposite, or a sign of land lies within 90° of it."
     </p>
@@ -35,7 +39,7 @@ pub view Help() {
     </p>
     <p>
       <b>"You can lose your bearings. "</b>
-      "With no land in sight and no star low, you can't tell the bow's bearing or the points of the compass, or steer for a star's rising. You can still turn, steer by eye or turn back. Watch any star rise, and you have them again."
+      "With no land in sight and no star low, you can't tell the bow's bearing, what rises ahead or astern or the points of the compass, or steer for a star's rising. You can still turn, steer by eye or turn back. Watch any star rise, and you have them again."
     </p>
     <p>
       <b>"An overhead star is a latitude. "</b>

@@ -1,5 +1,5 @@
 import test_tabs { css }
-import ../sailor { at_sea, embark, move_boat, shown, sketch }
+import ../sailor { at_sea, embark, move_boat, path_button, shown, sketch, with_risings }
 
 with test_tabs
 
@@ -13,6 +13,15 @@ test "the coach explains the swell even while she's drawing, until the sail is d
   expect shown(tab, ".coach").starts_with("With nothing to steer by, the swell pushes your bow")
   tab.click("Lower sail")
   expect shown(tab, ".coach") == ""
+}
+
+test "the coach and the help name the button that watches a whole path" {
+  set_time_limit(3m)
+  tab = embark(book: with_risings(each([], [4])))
+  [label] = tab.texts(path_button(2)) else panic("the leg has one button")
+  expect shown(tab, ".coach").contains("“{label}”")
+  tab.click("Help")
+  expect tab.has_text(css(".help"), "“{label}”")
 }
 
 test "the help gives the rules for steering, and its way out stays in view" {
