@@ -15,6 +15,7 @@ import ./labels
 
 const typeface = `"Iowan Old Style", "Palatino Linotype", Palatino, Georgia, serif`
 const gold = "rgb(240 205 132 / 0.9)"
+const sea_green = "rgb(120 255 220)"
 const deep_water = "rgb(7 24 44)"
 const mist = "rgb(190 210 240 / 0.55)"
 
@@ -66,6 +67,24 @@ pub fn paint_chosen(brush: Brush, id: StarId) {
   }
 
   ring(brush, direction_of(brush, id), 13.0, gold)
+}
+
+// A diamond around the star that she's steering by. It's wide enough to hold the chosen star's
+// ring, and its dark edge shows against a bright sky.
+pub fn paint_steering_mark(brush: Brush, id: StarId) {
+  at = brush.camera.project(direction_of(brush, id)) else return
+  reach = 22.0
+  brush.pen.begin_path()
+  for (right, down) in [(0.0, -reach), (reach, 0.0), (0.0, reach), (-reach, 0.0)] {
+    brush.pen.line_to(at.x + right, at.y + down)
+  }
+
+  brush.pen.close_path()
+  for (color, width) in [(deep_water, 3.5), (sea_green, 2.0)] {
+    brush.pen.stroke_style = color
+    brush.pen.line_width = width
+    brush.pen.stroke()
+  }
 }
 
 // Marks where each star that she has seen rise comes up at this latitude.

@@ -1,8 +1,11 @@
 import json
-import test_tabs { BrowserTab, css, wait }
+import test_tabs { BrowserTab, becomes_true, css, wait }
 import ../navigator { Fix, Pixel, Sight }
 import ../rules/constellations { Constellation, Name }
-import ../sailor { embark, keep_as, knowing_ember, shown, tap_sky, with_bearings, with_risings }
+import ../sailor {
+  embark, keep_as, knowing_ember, path_button, saved_voyage, shown, tap_sky, with_bearings,
+  with_risings,
+}
 import ./easel { background, hold_still, light, star_pixel, still_view, voyage_at }
 
 with test_tabs
@@ -107,6 +110,76 @@ test "the chosen star's ring and path move with the sky" {
       expect has_gold(tab, other.pixel(other.sight(15.09, 74.97))) == (other == fix)
     }
   }
+}
+
+// Whether all four sides of the steering mark's diamond are painted around this pixel.
+fn has_diamond(tab: BrowserTab, at: Pixel) -> Bool {
+  if not at.moved(0.0, -30.0).is_in_the_sky() { return false }
+  [(-11.0, -11.0), (11.0, -11.0), (11.0, 11.0), (-11.0, 11.0)].all(((right, down)) => {
+    [-1.0, 0.0, 1.0].any(nudge => {
+      color = tab.color_at(css("canvas"), at.x + right + nudge, at.y + down)
+      color.g > 200 and color.g > color.r + 80
+    })
+  })
+}
+
+// She has to be facing the bow, and the boat has to be where her last order saved it.
+fn saved_fix(tab: BrowserTab) -> Fix {
+  voyage = saved_voyage(tab)
+  Fix {
+    latitude: voyage.place.latitude,
+    longitude: voyage.place.longitude,
+    hours: voyage.hours,
+    heading: voyage.heading(),
+  }
+}
+
+fn marked_stars(tab: BrowserTab) -> List<StarId> {
+  (fix, path): (Fix, List<StarId>) = (saved_fix(tab), [4, 18, 25, 46])
+  path.filter(id => has_diamond(tab, star_pixel(fix, id)))
+}
+
+// A second is 0.3 hours, or 1.2 in a hurry. Kavu's cloud would end a hurry in the eighth hour.
+test "bound for Kavu, just the star that the helm names has the steering mark, and only under sail" {
+  set_time_limit(5m)
+  tab = embark()
+  tab.set_reduced_motion(true)
+  tab.click(path_button(2))
+  expect becomes_true(4s, () => tab.is_visible("At anchor off Oruma"))
+  for order in ["Steer for its rising", "Hoist sail"] { tab.click(order) }
+  stretches: List<(Duration, Duration, F64, List<StarId>, Str)> = [
+    (1500ms, 500ms, 1.0, [4], "Steering by the brilliant white star"),
+    (0s, 2500ms, 4.0, [], "Nothing to steer by"),
+    (0s, 2s, 6.5, [18], "Steering by the brilliant green star"),
+    (6500ms, 500ms, 9.0, [46], "Steering by the lively amber star"),
+  ]
+
+  for (unhurried, hurried, hours, marked, helm) in stretches {
+    wait(unhurried)
+    tab.click("Hurry")
+    wait(hurried)
+    tab.click("Lower sail")
+    expect saved_voyage(tab).hours_sailed.is_near(hours, 0.1) and marked_stars(tab) == []
+    tab.click("Hoist sail")
+    expect (marked_stars(tab), shown(tab, "#steering")) == (marked, helm)
+  }
+}
+
+// Ember is 5 degrees high, and rises at 88.
+test "a star that's both chosen and steered by has the ring and the diamond" {
+  set_time_limit(3m)
+  fix = Fix { latitude: -40.0, longitude: 20.0, hours: 25.0, heading: 88.0 }
+  tab = embark(book: knowing_ember(), voyage: voyage_at(fix))
+
+  // The sky has turned a little since the page opened, and an order saves the exact time.
+  tab.click("Steer where I look")
+  at = star_pixel(saved_fix(tab), 24)
+  tap_sky(tab, at.x, at.y)
+  expect shown(tab, ".sky-card h3") == "Ember" and not has_diamond(tab, at)
+  ring = light(tab, at.moved(0.0, -13.0))
+  expect ring > light(tab, at.moved(0.0, -17.0)) + 40
+  tab.click("Hoist sail")
+  expect has_diamond(tab, at) and (light(tab, at.moved(0.0, -13.0)) - ring).abs() < 20
 }
 
 test "a sketch is painted between the stars that were tapped" {

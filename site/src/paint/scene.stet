@@ -22,6 +22,7 @@ pub data Scene {
   pose: Pose,
   drift: Vec2<F64>,
   chosen: StarId?,
+  steering_star: StarId?,
   figure: Figure,
 }
 
@@ -45,6 +46,9 @@ pub fn Scene.paint(self, brush: Brush, book: Notebook) {
   ice.paint_ice(brush, @latitude, @drift)
   canoe.paint_canoe(brush, @pose, @sighting)
   if @has_bearings { marks.paint_compass(brush, book, @latitude) }
+
+  // This comes last, since its star may be on the horizon or behind the sail.
+  if @steering_star is some(star) { marks.paint_steering_mark(brush, star) }
 }
 
 fn paint_sky(brush: Brush) {

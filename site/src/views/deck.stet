@@ -76,6 +76,7 @@ fn paint(brush: Brush) {
     pose: boat.pose,
     drift: boat.drift,
     chosen: eyes.chosen,
+    steering_star: orders.steering_star,
     figure: pencil.figure,
   }
 

@@ -31,7 +31,7 @@ pub view Help() {
     </p>
     <p>
       <b>"Steer by a low star. "</b>
-      "A star is low if you've seen it rise, and it's now visible, climbing and no more than 25° high, or 45° in one of your constellations. Your course is where you last put the bow. Under sail, the bow keeps to it while a low star rises within 10° of it or of its opposite, or a sign of land lies within 90° of it."
+      "A star is low if you've seen it rise, and it's now visible, climbing and no more than 25° high, or 45° in one of your constellations. Your course is where you last put the bow. Under sail, the bow keeps to it while a low star rises within 10° of it or of its opposite, or a sign of land lies within 90° of it. A green diamond marks the star that you're steering by."
     </p>
     <p>
       <b>"The swell pushes you to starboard. "</b>
