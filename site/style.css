@@ -70,7 +70,8 @@ canvas:focus-visible + .aim {
   border-color: var(--gold);
 }
 
-.situation { text-shadow: 0 1px 6px #000 }
+/* The glass keeps the helm's words legible even with the sun behind them. */
+.situation { padding: 0.3rem 0.8rem 0.4rem; border-radius: 0.7rem; background: var(--glass) }
 .situation h2 { margin: 0; font-size: 1.5rem; font-weight: normal }
 .situation p { margin: 0; opacity: 0.85 }
 
@@ -269,7 +270,10 @@ dialog::backdrop { background: #02040c55 }
   :root { --font-size: 15px }
   .overlay { padding: 0.7rem; gap: 0.4rem }
   .tools { inset: 0.7rem 0.7rem auto auto; flex-direction: column }
-  .situation, .coach { margin-right: 3rem }
+  .coach { margin-right: 3rem }
+
+  /* The sky is small here, so the glass takes no more room than its words. */
+  .situation { margin: -0.2rem 2.6rem -0.2rem -0.4rem; padding: 0.2rem 0.4rem }
   .situation h2, .notebook h1 { font-size: 1.15rem }
   .notebook h2 { font-size: 1.3rem }
   .notebook .skyline { width: 5.5rem }

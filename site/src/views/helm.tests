@@ -1,4 +1,5 @@
 import test_tabs { becomes_true, css, wait }
+import ../navigator { Fix }
 import ../rules/constellations { Constellation, Line }
 import ../sailor {
   at_sea, embark, keep_as, knowing_ember, move_boat, saved_voyage, shown, sketch, tap_sky, tap_star,
@@ -183,4 +184,23 @@ test "after a reload, the bow comes back to her course as a star rises on it" {
   wait(500ms)
   expect shown(tab, "#heading") == "Bow east (90°)"
     and shown(tab, "#steering") == "Steering by Ember"
+}
+
+// A test can't read the glass behind the words, which was checked by eye in this very view.
+test "the helm's glass spans all its words where the sun lies behind them, and fits a phone" {
+  set_time_limit(3m)
+  fix = Fix { latitude: -40.0, longitude: 20.0, hours: 22.0, heading: 90.0 }
+  tab = embark(book: knowing_ember(), voyage: at_sea(-40.0, 20.0, 22.0, 90.0))
+  sun = fix.pixel(fix.sun())
+  glass = tab.bounding_box(css(".situation"))
+  expect glass.x < sun.x < glass.x + glass.width and glass.y < sun.y < glass.y + glass.height
+  for (width, height) in [(1280, 800), (360, 640)] {
+    tab.resize(width, height)
+    box = tab.bounding_box(css(".situation"))
+    expect box.x >= 0.0 and not box.overlaps(tab.bounding_box(css(".tools")))
+    for words in tab.bounding_boxes(css(".situation > *")) {
+      expect box.x < words.x and words.x + words.width < box.x + box.width
+      expect box.y < words.y and words.y + words.height < box.y + box.height
+    }
+  }
 }
