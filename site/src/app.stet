@@ -35,6 +35,9 @@ claim before pencil.discard() { dialog.confirm returned true }
 claim before Voyage.turn_back(_) { dialog.confirm returned true }
 claim before Constellations.forget(_, _) { dialog.confirm returned true }
 
+// A note is made only as the voyage's own watch ends.
+claim before book.add_note(_) { Voyage.advance returned some(:seen(_)) }
+
 // Only these change what's saved. book.tests checks what each leaves alone in the notebook.
 claim never uses Storage.set except [
   book.add_island, book.add_note, book.name_star, book.add_constellation, book.rename, book.forget,

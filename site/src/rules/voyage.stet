@@ -100,12 +100,14 @@ pub fn Voyage.steer(edit self, heading: F64) {
 
 pub fn Voyage.hoist_sail(edit self) {
   claim is_only_an_order(old self, self)
+  claim @activity is not :watching(_)
 
   @begin(:sailing)
 }
 
 pub fn Voyage.rest(edit self) {
   claim is_only_an_order(old self, self)
+  claim @activity is not :watching(_)
 
   @begin(:resting)
 }
@@ -113,6 +115,7 @@ pub fn Voyage.rest(edit self) {
 // Lowers the sail and waits for a star. It does nothing if that can't be seen from here.
 pub fn Voyage.watch(edit self, star: StarId, passage: Passage) {
   claim is_only_an_order(old self, self)
+  claim if old @hours_until(star, passage) is not none { @run() is none }
 
   @wait_for(star, passage, none)
 }
@@ -120,8 +123,15 @@ pub fn Voyage.watch(edit self, star: StarId, passage: Passage) {
 // Lowers the sail and begins a run. It does nothing if there's no star to wait for here.
 pub fn Voyage.watch_path(edit self, take run: Run) {
   claim is_only_an_order(old self, self)
+  claim if old @activity != :mooring and (old run).next_star(old self) is some(star) {
+    @is_waiting_for(star) and @run() == old run
+  }
 
   if run.next_star(self) is some(star) { @wait_for(star, :rising, run) }
+}
+
+spec fn Voyage.is_waiting_for(self, star: StarId) -> Bool {
+  @activity is :watching(watch) and watch.star == star and watch.passage == :rising
 }
 
 fn Voyage.wait_for(edit self, star: StarId, passage: Passage, take run: Run?) {
@@ -153,7 +163,7 @@ fn Voyage.begin(edit self, activity: Activity) {
 
 // A sailor who's lost can always retrace her wake, which takes as long as sailing there would.
 pub fn Voyage.turn_back(edit self) {
-  claim @port == old @port
+  claim @port == old @port and @activity is not :watching(_)
   claim if old @activity == :mooring {
     identical(self, old self)
   } else {
@@ -199,6 +209,33 @@ pub fn Voyage.advance(edit self, seconds: F64, known: [KnownStar]) -> Event? {
   // A note is of what she was watching for.
   claim if result is some(:seen(note)) {
     old @activity is :watching(watch) and note.star == watch.star and note.passage == watch.passage
+  }
+
+  // Time alone begins no watch and no run, so one that she has stopped makes no more notes.
+  claim if old @activity is not :watching(_) { @activity is not :watching(_) }
+  claim if old @run() is none { @run() is none }
+
+  // A watch goes on until its note is made, and never ends with the sail up.
+  claim if old @activity is :watching(_) {
+    if result is some(:seen(_)) {
+      @activity == :resting or @run() is not none
+    } else {
+      identical(@activity, old @activity)
+    }
+  }
+
+  // A run goes straight on to its next star, and strikes off only the one that was noted.
+  claim if result is some(:seen(note)) and old @run() is some(run) and @run() is some(rest) {
+    identical(rest, run.without(note.star))
+      and rest.next_star(self) is some(star)
+      and @is_waiting_for(star)
+  }
+
+  // The harms would be a run that waits a day for what has just risen, or one that ends too soon.
+  claim if result is some(:seen(note)) { not @is_waiting_for(note.star) }
+  claim if result is some(:seen(note)) and old @run() is some(run) and @run() is none {
+    (note.star == run.guide or @hours_until(run.guide, :rising) is none)
+      and every id in run.unseen { id == note.star or @hours_until(id, :rising) is none }
   }
 
   // A note names the waters that it was made in, and at sea it has the helm's hours.

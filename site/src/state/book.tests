@@ -4,8 +4,8 @@ import ../rules/constellations { Constellation, Line }
 import ../rules/notebook { Note, Notebook }
 import ../rules/voyage { Voyage }
 import ../sailor {
-  anchor_off_kavu, at_sea, embark, erase_everything, keep_as, saved_notebook, saved_voyage, shown, sketch,
-  well_used_notebook,
+  anchor_off_kavu, at_sea, embark, erase_everything, keep_as, saved_notebook, saved_voyage, shown,
+  sketch, well_used_notebook,
 }
 
 with test_tabs

@@ -19,7 +19,13 @@ pub var is_help_open = false
 
 pub live aid = steering.aid(boat.voyage, book.known_stars)
 pub live is_adrift = boat.is_sailing and @aid is none
-pub live steering_star: StarId? = if boat.is_sailing and @aid is some(:star(id)) { id } else { none }
+
+pub live steering_star: StarId? = if boat.is_sailing and @aid is some(:star(id)) {
+  id
+} else {
+  none
+}
+
 pub live has_bearings = steering.has_bearings(boat.voyage, book.known_stars)
 
 // A watch is kept only for the chosen star.
