@@ -143,6 +143,24 @@ test "another watch takes a run's place, but turning the bow doesn't end it" {
   expect shown(tab, ".seen button") == names(seen)
 }
 
+test "a second tab sees a run's notes without stopping it, and its own run takes over" {
+  set_time_limit(5m)
+  (first, second) = (embark(), embark())
+  first.click(path_button(2))
+  expect becomes_true(8s, () => shown(second, ".seen button") == names([4, 18]))
+  expect first.is_visible("Watching the sky") and second.is_visible("At anchor off Oruma")
+  second.click(path_button(1))
+  expect first.is_visible("At anchor off Oruma") and second.is_visible("Watching the sky")
+
+  // This is a setting of the whole browser, so it would hurry a run in either tab.
+  second.set_reduced_motion(true)
+  wait(4s)
+  for tab in [first, second] {
+    expect tab.is_visible("At anchor off Oruma")
+    expect shown(tab, ".seen button") == names([17, 7, 53, 70, 55, 41, 4, 18])
+  }
+}
+
 test "a run waits while she types a star's name, but not for a form that was open before it" {
   set_time_limit(3m)
   tab = embark()
