@@ -125,6 +125,8 @@ pub fn Voyage.watch_path(edit self, take run: Run) {
   claim is_only_an_order(old self, self)
   claim if old @activity != :mooring and (old run).next_star(old self) is some(star) {
     @is_waiting_for(star) and @run() == old run
+  } else {
+    identical(self, old self)
   }
 
   if run.next_star(self) is some(star) { @wait_for(star, :rising, run) }
