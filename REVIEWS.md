@@ -69,3 +69,53 @@ README.md or the last closing note names each of these gaps. I tried them, and t
 
 The limits that an earlier ticket settled are as README.md gives them: a sketch goes with its tab, and
 a boat that turns around just outside the reef sails on. So is that a Greek Η and a Latin H differ.
+
+## 2027-01-08, a second look, at 577c7ee
+
+The code is as it was for the review above, so its bugs and gaps still stand. The 221 tests pass. I
+looked where it didn't, with the built page in Chromium:
+- A whole voyage of 20 legs, steered only by what the page shows, through all twelve islands to the
+  ending. Every leg made its island, and each island's own star passed straight overhead there.
+- Landfalls that come while she's typing, has a card open, has scrolled the notebook or starts over.
+- Phones and tablets as touch screens, in Chromium's emulation. I had no real device.
+- Double clicks on what erases things, held keys, Ctrl and Alt, a sketch by keyboard, a pinch, and a
+  drag that ends off the sky.
+- The Back button after another tab has sailed on, storage that's blocked, both edges of the ice, and
+  names such as `__proto__`, half an emoji and Arabic.
+- A notebook of 200 constellations and 2,400 notes. It halves the frame rate, and still works.
+
+I found no wrong sky, direction or note, no panic, and no loss of anything that had been saved.
+
+### Bugs, worst first
+
+**1. A landfall throws away the name that she's typing, and her next letters sail the boat.**
+- Input: have Oruma and Kavu found, and a constellation, "the Heron". Hoist the sail at 2° north, 24°
+  east, heading east. Under Constellations, press Rename and type "the Great". Once the boat has
+  anchored, go on with " Swan" and Enter.
+- Right: the constellation is "the Great Swan", and the boat lies at anchor off Kavu. She canceled
+  nothing and gave no order. README.md has a run wait for a star's name, to prevent this same harm.
+- Seen: the form vanished as the boat anchored, and the name stayed "the Heron". S hoisted the sail,
+  W and A changed her course, and N closed the notebook. Three seconds later the helm said "Under
+  sail", "1 hour sailed" and "Nothing to steer by", and a reload found her at sea.
+- It's the same at an island that's new, where the space also dismisses "You have found Kavu" unread.
+  A star's name survives that dialog but loses letters to it: "Older Swan" came out as "OldSwan".
+
+**2. On a phone's touch screen, "Hoist sail" runs off the edge.**
+- Input: a first visit at 360 by 640, as a touch screen, where the buttons are larger than with a mouse.
+- Right: the whole button is on the screen, as it is with a mouse at that size. The test "the helm fits
+  a phone" asks for that, and a phone has no S key to use in its place.
+- Seen: the button spans 310 to 398 pixels, so it reads "Hoist", and then "Lowe". It's also cut at
+  widths of 375 and 390, and fits at 412. At 320, only a blank strip of 10 pixels shows, and a swipe
+  doesn't bring in the rest. At 768 by 1024 and 568 by 320, it lies over the notebook's words.
+
+**3. On a phone, "Read its directions" doesn't show the new island's directions, or not from the top.**
+- Input: at 360 by 640, with only Oruma found, tap a star's name so that its card is open. Sail east
+  from 2° north, 24° east, and press "Read its directions" when Kavu is found.
+- Right: Kavu's page, from its top. That's what the button says, and the page is the landfall's reward.
+- Seen: no directions at all, only the sky and the old card. "Show the notebook" shows nothing either,
+  and one press of it leaves the notebook shut even after she closes the card.
+- With no card open, but Oruma's page scrolled down to the button for the leg to Kavu, Kavu's page opens
+  partway down. All that's in view is "To Oruma", the way back, with its "Watch this path rise". The
+  island's name and the way onward are out of sight above.
+
+I have no gap to add to the owner's list above.
