@@ -1,17 +1,22 @@
 import json
-import test_tabs { BrowserTab, css, open_blank_tab, wait }
+import test_tabs { BrowserTab, becomes_true, css, open_blank_tab, wait }
 import ../rules/notebook { Notebook }
 import ../rules/voyage { Voyage }
-import ../sailor { embark, erase_everything, keep_as, shown, well_used_notebook }
+import ../sailor {
+  embark, erase_everything, keep_as, path_button, saved_notebook, shown, well_used_notebook,
+}
 
 with test_tabs
 
 const notebook_lost = "Your notebook couldn't be read, so this is a fresh one."
 const voyage_lost = "Your voyage couldn't be read, so you're back at Oruma."
+const changes_lost = "Another tab saved first, so your notebook's unsaved changes are lost."
 
 fn messages(tab: BrowserTab) -> List<Text> {
   screen = tab.screen()
-  [notebook_lost, voyage_lost].filter(message => screen.contains(message)).map(it => "{it}")
+  [notebook_lost, voyage_lost, changes_lost]
+    .filter(message => screen.contains(message))
+    .map(it => "{it}")
 }
 
 // She was at anchor off Kavu with a well-used notebook, until one of them was damaged.
@@ -154,4 +159,65 @@ test "a page that she has been shown stays, even if the voyage that earned it is
   tab.reload()
   expect messages(tab) == [notebook_lost, voyage_lost] and tab.is_visible("At anchor off Oruma")
   expect shown(tab, ".islands button") == "Oruma | Kavu"
+}
+
+fn rename(tab: BrowserTab, from: Str, to: Str) {
+  for order in ["Constellations", "Rename {from}"] { tab.click(order) }
+  keep_as(tab, to)
+}
+
+fn run_path(tab: BrowserTab, leg: Int) {
+  tab.set_reduced_motion(true)
+  for order in ["Directions", path_button(leg)] { tab.click(order) }
+  expect becomes_true(6s, () => tab.is_visible("At anchor off Oruma"))
+}
+
+// The Heron became the Egret while storage was full, and now there's room.
+fn with_unsaved_egret() -> BrowserTab {
+  tab = embark(book: Notebook { ..well_used_notebook(), notes: [] })
+  tab.set_storage_full(true)
+  rename(tab, "the Heron", "the Egret")
+  expect tab.is_visible("Your changes couldn't be saved on this device.")
+  tab.click("Dismiss")
+  tab.set_storage_full(false)
+  tab
+}
+
+test "a tab whose save failed goes on saving after another has saved, and tells what it lost" {
+  set_time_limit(3m)
+  (first, second) = (with_unsaved_egret(), embark())
+  rename(second, "the Net", "the Trap")
+  second.close()
+  run_path(first, 1)
+  first.click("Constellations")
+  rename(first, first.texts(css(".constellation h3"))[0], "the Crane")
+  first.reload()
+  expect first.count(css(".leg:nth-of-type(1) .seen")) == 6 and messages(first) == [changes_lost]
+  first.click("Constellations")
+  expect shown(first, ".constellation h3") == "the Crane | the Trap"
+  first.click("OK")
+  first.reload()
+  expect messages(first).is_empty()
+}
+
+test "a tab whose save failed goes on saving after another has started over" {
+  set_time_limit(3m)
+  (first, second) = (with_unsaved_egret(), embark())
+  erase_everything(second)
+  run_path(first, 2)
+  first.reload()
+  expect saved_notebook(first).constellations.all.is_empty()
+  expect saved_notebook(first).compass_stars() == [4, 18, 25, 46] and first.count(css(".seen")) == 4
+}
+
+test "with one tab, a change is saved once there's room, and nothing is said to be lost" {
+  set_time_limit(3m)
+  tab = with_unsaved_egret()
+  if each("gives an order", "only reloads") == "gives an order" {
+    tab.click("Turn to port")
+    expect saved_notebook(tab).constellations.all[0].name == "the Egret"
+  }
+
+  tab.reload()
+  expect tab.is_visible("Ember of the Egret") and messages(tab).is_empty()
 }
