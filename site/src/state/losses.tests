@@ -1,9 +1,11 @@
 import json
+import random
 import test_tabs { BrowserTab, becomes_true, css, open_blank_tab, wait }
 import ../rules/notebook { Notebook }
 import ../rules/voyage { Voyage }
 import ../sailor {
-  embark, erase_everything, keep_as, path_button, saved_notebook, shown, well_used_notebook,
+  embark, erase_everything, keep_as, path_button, saved_notebook, saved_voyage, shown,
+  well_used_notebook,
 }
 
 with test_tabs
@@ -11,10 +13,11 @@ with test_tabs
 const notebook_lost = "Your notebook couldn't be read, so this is a fresh one."
 const voyage_lost = "Your voyage couldn't be read, so you're back at Oruma."
 const changes_lost = "Another tab saved first, so your notebook's unsaved changes are lost."
+const sailing_lost = "Another tab saved first, so your unsaved sailing is lost."
 
 fn messages(tab: BrowserTab) -> List<Text> {
   screen = tab.screen()
-  [notebook_lost, voyage_lost, changes_lost]
+  [notebook_lost, voyage_lost, changes_lost, sailing_lost]
     .filter(message => screen.contains(message))
     .map(it => "{it}")
 }
@@ -220,4 +223,81 @@ test "with one tab, a change is saved once there's room, and nothing is said to 
 
   tab.reload()
   expect tab.is_visible("Ember of the Egret") and messages(tab).is_empty()
+}
+
+// The two constellations are named by numbers, and a later name has a higher one.
+fn shown_numbers(tab: BrowserTab) -> List<Int> {
+  tab.texts(css(".constellation h3")).map(number_in)
+}
+
+fn saved_numbers(tab: BrowserTab) -> List<Int> {
+  saved_notebook(tab).constellations.all.map(each => number_in(each.name))
+}
+
+fn number_in(name: Str) -> Int { name.to_int() else panic("{name} isn't a number") }
+
+fn has_gone_back(before: [Int], after: [Int]) -> Bool {
+  after[0] < before[0] or after[1] < before[1]
+}
+
+test "however storage fills and two tabs take turns, she loses nothing that she isn't told of" {
+  set_time_limit(5m)
+  var chance = random.new(each(1, 2, 3)), known = well_used_notebook(), is_full = false
+  known.constellations.rename("the Heron", "0")
+  known.constellations.rename("the Net", "1")
+  tabs = [embark(book: known), embark()]
+  for tab in tabs { tab.click("Constellations") }
+  for turn in 2..16 {
+    if chance.below(3) > 0 { is_full = not is_full }
+    (tab, which) = (tabs[chance.below(2)], chance.below(2))
+    tab.set_storage_full(is_full)
+    (saved_before, shown_before) = (saved_numbers(tab), tabs.map(shown_numbers))
+    if chance.below(4) == 0 {
+      tab.click("Turn to port")
+    } else {
+      tab.click("Rename {shown_numbers(tab)[which]}")
+      keep_as(tab, "{turn}")
+      expect shown_numbers(tab)[which] == turn
+    }
+
+    // With room, all that she sees is saved. What was saved before is never undone.
+    if not is_full {
+      expect (turn, shown_numbers(tab)) == (turn, saved_numbers(tab))
+    }
+
+    expect not has_gone_back(saved_before, saved_numbers(tab))
+    is_lost = any i in 0..2 { has_gone_back(shown_before[i], shown_numbers(tabs[i])) }
+    for open in tabs {
+      expect (turn, messages(open).has(changes_lost)) == (turn, is_lost)
+    }
+
+    for _ in messages(tab) { tab.click(css(".toast:first-of-type button", text: "OK")) }
+  }
+}
+
+test "a tab whose save failed gives way to what's saved next, even if it slept or storage is full" {
+  set_time_limit(5m)
+  tab = with_unsaved_egret()
+  var theirs = well_used_notebook()
+  theirs.name_star(4, "Spark")
+  (is_full, is_heard) = each((true, true), (true, false), (false, false))
+  tab.set_storage_full(is_full)
+  tab.store(:local, "notebook", json.encode(theirs), is_heard: is_heard)
+  rename(tab, "the Net", "the Trap")
+  tab.set_storage_full(false)
+  tab.click("Turn to port")
+  theirs.constellations.rename("the Net", "the Trap")
+  expect messages(tab) == [changes_lost] and saved_notebook(tab) == theirs
+}
+
+test "a voyage that couldn't be saved doesn't undo another tab's starting over" {
+  set_time_limit(3m)
+  (first, second) = (embark(voyage: Voyage(port: :kavu)), embark())
+  first.set_storage_full(true)
+  first.click("Turn to port")
+  first.set_storage_full(false)
+  erase_everything(second)
+  expect messages(first) == [sailing_lost]
+  first.click("Turn to port")
+  expect saved_voyage(first).port == :oruma and saved_notebook(first).found == [:oruma]
 }
