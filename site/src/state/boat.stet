@@ -19,6 +19,13 @@ live saved = storage.slot(storage_key, Voyage(), on.outside_change: resume())
 live loss =
   losses.notice(@saved, storage_key, "Your voyage couldn't be read, so you're back at Oruma.")
 
+live saver = losses.saver(
+  @saved,
+  storage_key,
+  "Another tab saved first, so your unsaved sailing is lost.",
+  on.give_way: resume(),
+)
+
 pub var voyage = at_rest(@saved.value)
 pub var is_hurrying = false
 
@@ -43,13 +50,6 @@ fn at_rest(take earlier: Voyage) -> Voyage {
 
 fn resume() { @voyage = at_rest(@saved.value) }
 
-// A tab that was frozen missed what the others saved, and would save its old boat over theirs.
-task catch_up {
-  run while tab.visible
-
-  @saved.read_again()
-}
-
 // Another tab, or this one after a reload, goes on from where she left off. Only the tab that's
 // under way saves, since any other may be behind it.
 task hand_over {
@@ -59,7 +59,7 @@ task hand_over {
 }
 
 fn save() {
-  @saved.set(@voyage)
+  @saver.set(@voyage)
   @save_count += 1
 }
 
@@ -116,4 +116,5 @@ pub fn stop_watching() {
 pub fn start_over() {
   change(it => it = Voyage())
   @loss.dismiss()
+  @saver.dismiss()
 }

@@ -1,6 +1,5 @@
 // The sailor's notebook, which is saved in the browser and shared by every tab.
 import storage
-import tab
 import ../rules/constellations { Constellation, Name }
 import ../rules/islands { Island }
 import ../rules/notebook { Note, Notebook }
@@ -22,6 +21,12 @@ live saved = storage.slot(storage_key, Notebook {})
 live loss =
   losses.notice(@saved, storage_key, "Your notebook couldn't be read, so this is a fresh one.")
 
+live saver = losses.saver(
+  @saved,
+  storage_key,
+  "Another tab saved first, so your notebook's unsaved changes are lost.",
+)
+
 // The voyage is saved apart from the notebook, which may not have kept up with it.
 pub live notebook = @saved.value.with_island(boat.last_anchored)
 pub live compass_stars = @notebook.compass_stars()
@@ -29,13 +34,6 @@ pub live known_stars = @notebook.known_stars()
 
 // The island where she last anchored always has its page.
 tested claim @notebook.found.has(boat.last_anchored)
-
-// A tab that was frozen missed what the others saved, and would go on showing old names.
-task catch_up {
-  run while tab.visible
-
-  @saved.read_again()
-}
 
 // Whatever the saved notebook lacks is saved as the page opens, and along with the voyage. A tab
 // that only hears of the voyage saves nothing, since it may not have heard of the notebook yet.
@@ -65,27 +63,28 @@ pub fn open_page(island: Island) {
   @wanted_page = island
 }
 
-pub fn add_island(island: Island) -> Bool { @saved.change(it => it.add_island(island)) }
+pub fn add_island(island: Island) -> Bool { @saver.change(it => it.add_island(island)) }
 
-pub fn add_note(note: Note) { @saved.change(it => it.add_note(note)) }
+pub fn add_note(note: Note) { @saver.change(it => it.add_note(note)) }
 
-pub fn name_star(star: StarId, name: Name?) { @saved.change(it => it.name_star(star, name)) }
+pub fn name_star(star: StarId, name: Name?) { @saver.change(it => it.name_star(star, name)) }
 
-pub fn add_constellation(added: Constellation) { @saved.change(it => it.constellations.add(added)) }
+pub fn add_constellation(added: Constellation) { @saver.change(it => it.constellations.add(added)) }
 
-pub fn rename(from: Name, to: Name) { @saved.change(it => it.constellations.rename(from, to)) }
+pub fn rename(from: Name, to: Name) { @saver.change(it => it.constellations.rename(from, to)) }
 
 pub action forget(name: Name) {
   skip if running
 
   detail = "Its stars keep their own names and notes."
   if await questions.ask("Forget {name}?", detail, "Forget it", is_destructive: true) {
-    @saved.change(it => it.constellations.forget(name))
+    @saver.change(it => it.constellations.forget(name))
   }
 }
 
 pub fn start_over() {
-  @saved.set(Notebook {})
+  @saver.set(Notebook {})
   @loss.dismiss()
+  @saver.dismiss()
   open_page(islands.home)
 }

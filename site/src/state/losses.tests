@@ -249,9 +249,11 @@ test "however storage fills and two tabs take turns, she loses nothing that she 
   for tab in tabs { tab.click("Constellations") }
   for turn in 2..16 {
     if chance.below(3) > 0 { is_full = not is_full }
-    (tab, which) = (tabs[chance.below(2)], chance.below(2))
+    (active, which) = (chance.below(2), chance.below(2))
+    (tab, other) = (tabs[active], tabs[1 - active])
     tab.set_storage_full(is_full)
-    (saved_before, shown_before) = (saved_numbers(tab), tabs.map(shown_numbers))
+    (saved_before, own_before, other_before) =
+      (saved_numbers(tab), shown_numbers(tab), shown_numbers(other))
     if chance.below(4) == 0 {
       tab.click("Turn to port")
     } else {
@@ -266,7 +268,10 @@ test "however storage fills and two tabs take turns, she loses nothing that she 
     }
 
     expect not has_gone_back(saved_before, saved_numbers(tab))
-    is_lost = any i in 0..2 { has_gone_back(shown_before[i], shown_numbers(tabs[i])) }
+    expect not has_gone_back(own_before, shown_numbers(tab))
+
+    // She's told just when the other tab gives up a name that it hadn't saved.
+    is_lost = other_before != saved_before and shown_numbers(other) != other_before
     for open in tabs {
       expect (turn, messages(open).has(changes_lost)) == (turn, is_lost)
     }
