@@ -1,6 +1,6 @@
 // Steps that the page tests share.
 import json
-import test_tabs { BrowserTab, becomes_true, css, open_blank_tab, wait }
+import test_tabs { BoundingBox, BrowserTab, becomes_true, css, open_blank_tab, wait }
 import ./rules/camera { Camera, Gaze, Point }
 import ./rules/constellations { Constellation, Line }
 import ./rules/islands { Island }
@@ -10,9 +10,15 @@ import ./rules/stars { StarId }
 import ./rules/voyage { Voyage }
 
 // Every frame is painted, so tests run few of them.
-pub fn embark(book: Notebook? = none, voyage: Voyage? = none) -> BrowserTab {
+pub fn embark(
+  book: Notebook? = none,
+  voyage: Voyage? = none,
+  window: (Int, Int) = (1280, 800),
+  is_touch: Bool = false,
+) -> BrowserTab {
   tab = open_blank_tab()
-  tab.resize(1280, 800)
+  if is_touch { tab.add_touch_screen() }
+  tab.resize(window.0, window.1)
   tab.set_frame_rate(2)
   if book is some(saved) { tab.store(:local, "notebook", json.encode(saved)) }
   if voyage is some(saved) { tab.store(:local, "voyage", json.encode(saved)) }
@@ -142,4 +148,12 @@ pub fn saved_notebook(tab: BrowserTab) -> Notebook {
 // Each order saves the exact place, time and course.
 pub fn saved_voyage(tab: BrowserTab) -> Voyage {
   json.try_decode<Voyage>(tab.stored(:local, "voyage") else "") else panic("no voyage was saved")
+}
+
+// Layout rounds to a fraction of a pixel.
+pub fn lies_inside(inner: BoundingBox, outer: BoundingBox) -> Bool {
+  inner.x > outer.x - 0.5
+    and inner.y > outer.y - 0.5
+    and inner.x + inner.width < outer.x + outer.width + 0.5
+    and inner.y + inner.height < outer.y + outer.height + 0.5
 }
