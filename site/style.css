@@ -51,12 +51,27 @@ canvas:focus-visible + .aim {
   inset: 0;
   display: flex;
   flex-direction: column;
-  align-items: start;
   gap: 0.6rem;
   padding: 1rem 1.2rem;
   color: var(--starlight);
   pointer-events: none;
 }
+
+/* Where the words would crowd the helm, they scroll. Only then do they take the pointer, since an
+   animation on a scroll timeline applies only to a box that has something to scroll. */
+.words {
+  display: grid;
+  align-self: start;
+  justify-items: start;
+  gap: 0.6rem;
+  margin-right: 6.2rem;
+  overflow: hidden auto;
+  scrollbar-width: thin;
+  animation: take-pointer;
+  animation-timeline: scroll(self);
+}
+
+@keyframes take-pointer { from, to { pointer-events: auto } }
 
 .overlay button { pointer-events: auto }
 
@@ -101,7 +116,7 @@ canvas:focus-visible + .aim {
 .helm {
   display: flex;
   flex-flow: row nowrap;
-  align-self: stretch;
+  container-type: inline-size;
   justify-content: space-between;
   gap: 0.3rem;
   margin: auto 0 0;
@@ -111,12 +126,19 @@ canvas:focus-visible + .aim {
 
 .helm > div { display: flex; gap: 0.3rem }
 
+/* A narrow helm wraps its labels, so that no button has to be smaller than a finger. */
+@container (max-width: 26rem) {
+  .helm > div { flex: auto }
+  .helm button.icon { flex: none }
+  .helm button:not(.icon) { flex: auto; padding: 0 0.25rem; line-height: 1.05; white-space: normal }
+}
+
 .situation :is(.rising, #steering) { color: var(--gold); font-style: italic }
 .situation #steering.adrift { color: #ffb0a6 }
 
 .sky-cards {
   position: absolute;
-  inset: auto 1.2rem 3.6rem auto;
+  inset: auto 1.2rem 4.1rem auto;
   display: grid;
   gap: 0.5rem;
   width: 19.5rem;
@@ -178,7 +200,7 @@ canvas:focus-visible + .aim {
   display: grid;
   grid-auto-rows: max-content;
   gap: 0.7rem;
-  width: 380px;
+  width: min(380px, 100% - 340px);
   padding: 1.1rem 1.4rem;
   overflow: auto;
   overflow-wrap: anywhere;
@@ -270,10 +292,10 @@ dialog::backdrop { background: #02040c55 }
   :root { --font-size: 15px }
   .overlay { padding: 0.7rem; gap: 0.4rem }
   .tools { inset: 0.7rem 0.7rem auto auto; flex-direction: column }
-  .coach { margin-right: 3rem }
 
   /* The sky is small here, so the glass takes no more room than its words. */
-  .situation { margin: -0.2rem 2.6rem -0.2rem -0.4rem; padding: 0.2rem 0.4rem }
+  .words { margin: -0.2rem 3rem 0 -0.4rem; gap: 0.2rem }
+  .situation { padding: 0.2rem 0.4rem }
   .situation h2, .notebook h1 { font-size: 1.15rem }
   .notebook h2 { font-size: 1.3rem }
   .notebook .skyline { width: 5.5rem }

@@ -50,9 +50,11 @@ view Page() {
     <main class="deck">
       <Deck/>
       <div class="overlay">
-        <Situation/>
-        <Lookout/>
-        <Coach/>
+        <div class="words">
+          <Situation/>
+          <Lookout/>
+          <Coach/>
+        </div>
         <div class="sky-cards">
           if pencil.draft is not none { <SketchCard/> }
           if eyes.chosen is some(id) { <StarCard key={id} id={id}/> }
