@@ -157,3 +157,11 @@ pub fn lies_inside(inner: BoundingBox, outer: BoundingBox) -> Bool {
     and inner.x + inner.width < outer.x + outer.width + 0.5
     and inner.y + inner.height < outer.y + outer.height + 0.5
 }
+
+// Presses a key for each letter, wherever the focus is.
+pub fn type_on(tab: BrowserTab, letters: Str) {
+  for letter in letters.chars { tab.press(if letter == ' ' { "space" } else { "{letter}" }) }
+}
+
+// From here, the boat anchors off Kavu some seven seconds after the sail is hoisted.
+pub fn near_kavu() -> Voyage { at_sea(2.0, 24.0, 20.0, 90.0) }
