@@ -5,6 +5,7 @@ import ./rules/camera { Camera, Gaze, Point }
 import ./rules/constellations { Constellation, Line }
 import ./rules/islands { Island }
 import ./rules/notebook { Note, Notebook }
+import ./rules/sketch { Sketch }
 import ./rules/sky
 import ./rules/stars { StarId }
 import ./rules/voyage { Voyage }
@@ -80,6 +81,11 @@ pub fn sketch(tab: BrowserTab, ids: [StarId]) {
   tap_star(tab, ids[0])
   tab.click("Join to others")
   for id in ids[1..] { tap_star(tab, id) }
+}
+
+// Begins a sketch without a tap, wherever its stars are.
+pub fn put_sketch(tab: BrowserTab, taps: [StarId]) {
+  tab.store(:session, "sketch", json.encode(Sketch { taps }))
 }
 
 pub fn keep_as(tab: BrowserTab, name: Str) {
@@ -165,3 +171,13 @@ pub fn type_on(tab: BrowserTab, letters: Str) {
 
 // From here, the boat anchors off Kavu some seven seconds after the sail is hoisted.
 pub fn near_kavu() -> Voyage { at_sea(2.0, 24.0, 20.0, 90.0) }
+
+// The boat is rounding Kavu's reef, and anchors within a second.
+pub fn about_to_anchor() -> Voyage {
+  var voyage = near_kavu()
+  voyage.hoist_sail()
+  loop {
+    before = copy voyage
+    if voyage.advance(0.5, []) is some(:anchored(_)) { return before }
+  }
+}
