@@ -277,10 +277,10 @@ dialog::backdrop { background: #02040c55 }
 .landfall[open] { display: grid; justify-items: center }
 .landfall .skyline { width: 14rem; color: var(--gold) }
 
-/* On a phone the notebook lies under the view, and makes way for a star's card. */
+/* On a phone the notebook lies under the view, and makes way for a card unless she's typing in it. */
 @media (max-width: 760px) and (orientation: portrait) {
   .app { flex-direction: column }
-  .app:has(.sky-card) .notebook { display: none }
+  .app:has(.sky-card) .notebook:not(:has(form:focus-within)) { display: none }
   .notebook { width: auto; height: 42%; padding: 0.7rem 1rem; gap: 0.4rem; background: #e9dec4 }
   .sky-cards { inset: auto 0.7rem 3.8rem; width: auto }
 
@@ -303,6 +303,6 @@ dialog::backdrop { background: #02040c55 }
 }
 
 @media (max-height: 500px) and (orientation: landscape) {
-  .app:has(.sky-card) .notebook { display: none }
+  .app:has(.sky-card) .notebook:not(:has(form:focus-within)) { display: none }
   .notebook { width: 40% }
 }

@@ -86,6 +86,7 @@ pub fn sketch(tab: BrowserTab, ids: [StarId]) {
 // Begins a sketch without a tap, wherever its stars are.
 pub fn put_sketch(tab: BrowserTab, taps: [StarId]) {
   tab.store(:session, "sketch", json.encode(Sketch { taps }))
+  tab.reload()
 }
 
 pub fn keep_as(tab: BrowserTab, name: Str) {

@@ -12,6 +12,10 @@ import ./eyes
 import ./pencil
 import ./questions
 
+// A landfall that has earned its page, and waits to be shown until she isn't typing a name.
+data Arrival { island: Island, is_news: Bool }
+var arrival: Arrival? = none
+
 // The island whose landfall is being told.
 pub var landfall: Island? = none
 
@@ -53,6 +57,7 @@ pub fn advance(seconds: F64, is_still: Bool) {
     none => {}
   }
 
+  if @arrival is some(waiting) and not is_typing_name() { show_arrival(waiting) }
   eyes.advance(sweep)
 }
 
@@ -60,8 +65,19 @@ fn arrive(came_from: Island, island: Island) {
   // Until now, that page may have been in the notebook only because she last anchored there.
   _ = book.add_island(came_from)
   is_new = book.add_island(island)
-  book.open_page(island)
-  if is_new or (island == islands.home and book.notebook.has_every_island()) { @landfall = island }
+  is_last = island == islands.home and book.notebook.has_every_island()
+  @arrival = Arrival { island, is_news: is_new or is_last }
+}
+
+// The form's buttons count, since pressing Keep isn't leaving it. Nor is going to another window.
+fn is_typing_name() -> Bool {
+  Window.find(".name-form, .name-form *", "").any(((_, has_focus)) => has_focus)
+}
+
+fn show_arrival(shown: Arrival) {
+  @arrival = none
+  book.open_page(shown.island)
+  if shown.is_news { @landfall = shown.island }
 }
 
 pub fn end_landfall() { @landfall = none }

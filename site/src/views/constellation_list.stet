@@ -12,7 +12,11 @@ pub view ConstellationList() {
       "The sky has no pictures in it yet. Tap a star and choose “Join to others”, and your directions will use the name that you give."
     </p>
   }
-  for constellation in book.notebook.constellations.all { <Entry constellation={constellation}/> }
+
+  // Its lines never change, so another tab's rename doesn't take away a form that she's typing in.
+  for constellation in book.notebook.constellations.all key constellation.lines {
+    <Entry constellation={constellation}/>
+  }
 }
 
 view Entry(constellation: Constellation) {

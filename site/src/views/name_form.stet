@@ -17,8 +17,10 @@ pub view NameForm(
     if read_name(@typed) is some(name) { on.name(name) } else { @problem = words.name_advice }
   }
 
+  // Safari gives a button no focus, so without a tabindex, pressing Keep would be leaving the form.
   <form
     class="name-form"
+    tabindex="-1"
     on.submit={submit()}
     on.keydown.escape={
       // Otherwise the same press would close a question that canceling asks.

@@ -70,8 +70,8 @@ fn begin_typing(tab: BrowserTab, form: Form) {
 
 fn tab_for(form: Form) -> BrowserTab {
   tab = embark(book: well_used_notebook(), voyage: near_kavu(), window: (800, 600))
-  tab.click("Ember of the Heron")
   if form == :sketch { put_sketch(tab, [79, 56, 83]) }
+  tab.click("Ember of the Heron")
   tab
 }
 
