@@ -228,6 +228,9 @@ canvas:focus-visible + .aim {
 
 .island-page { display: grid; gap: 0.5rem }
 .island-page header { display: flex; align-items: baseline; justify-content: space-between }
+
+/* A page that's scrolled into view shows a few lines under its name. */
+#island-name { scroll-margin-bottom: 5rem }
 .caution { color: var(--rust); font-size: 0.92rem }
 .skyline { width: 9rem; fill: currentColor; opacity: 0.8 }
 
@@ -265,6 +268,9 @@ canvas:focus-visible + .aim {
 .portrait line { stroke: #a0cdff99; stroke-width: 0.03 }
 .portrait circle { fill: var(--tint) }
 
+/* What there's no room for keeps its letters and its place, and stays while she's typing in it. */
+.put-away:not(:has(form:focus-within)) { display: none }
+
 dialog { background: #0d1730 }
 dialog::backdrop { background: #02040c55 }
 
@@ -277,15 +283,14 @@ dialog::backdrop { background: #02040c55 }
 .landfall[open] { display: grid; justify-items: center }
 .landfall .skyline { width: 14rem; color: var(--gold) }
 
-/* On a phone the notebook lies under the view, and makes way for a card unless she's typing in it. */
+/* On a phone the notebook lies under the view, and state/room.stet has it make way for a card. */
 @media (max-width: 760px) and (orientation: portrait) {
   .app { flex-direction: column }
-  .app:has(.sky-card) .notebook:not(:has(form:focus-within)) { display: none }
   .notebook { width: auto; height: 42%; padding: 0.7rem 1rem; gap: 0.4rem; background: #e9dec4 }
   .sky-cards { inset: auto 0.7rem 3.8rem; width: auto }
 
   /* The horizon is two thirds of the way down the canvas, and has to stay above a full card. */
-  .deck:has(.sky-card) canvas { height: clamp(50%, (100% - 21rem) * 1.5, 100%) }
+  .has-card canvas { height: clamp(50%, (100% - 21rem) * 1.5, 100%) }
 }
 
 @media (max-width: 760px), (max-height: 500px) {
@@ -303,6 +308,5 @@ dialog::backdrop { background: #02040c55 }
 }
 
 @media (max-height: 500px) and (orientation: landscape) {
-  .app:has(.sky-card) .notebook:not(:has(form:focus-within)) { display: none }
   .notebook { width: 40% }
 }

@@ -14,12 +14,13 @@ import ./state/losses
 import ./state/orders
 import ./state/pencil
 import ./state/questions
+import ./state/room
 import ./views/deck { Deck }
 import ./views/helm { Helm, Lookout, Situation }
 import ./views/help { Coach, Help }
 import ./views/landfall { Landfall }
 import ./views/notebook_panel { NotebookPanel }
-import ./views/sketch_card { SketchCard }
+import ./views/sketch_card { BackToSketch, SketchCard }
 import ./views/star_card { StarCard }
 
 // Nothing on the page makes up a sky of its own. Each comes from a voyage's place and time.
@@ -46,7 +47,7 @@ claim never uses Storage.set except [
 ]
 
 view Page() {
-  <div class="app dark" on.keydown={keys.press(event)}>
+  <div class="app dark" class.has-card={room.has_card} on.keydown={keys.press(event)}>
     <main class="deck">
       <Deck/>
       <div class="overlay">
@@ -54,6 +55,7 @@ view Page() {
           <Situation/>
           <Lookout/>
           <Coach/>
+          <BackToSketch/>
         </div>
         <div class="sky-cards">
           if pencil.draft is not none { <SketchCard/> }
@@ -81,8 +83,8 @@ view Tools() {
       class="icon"
       aria-label="Show the notebook"
       data-tip="Notebook"
-      aria-pressed={book.is_open}
-      on.click={book.set_open(not book.is_open)}
+      aria-pressed={room.shows_notebook}
+      on.click={room.toggle_notebook()}
     >
       <Icon name={icons.book_open}/>
     </button>

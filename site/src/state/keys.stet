@@ -1,8 +1,8 @@
 // The keyboard's shortcuts.
 import widgets/shortcuts { Command }
 import ./boat
-import ./book
 import ./orders
+import ./room
 
 pub type Order = sail | hurry | port | starboard | steer | notebook | let_go | help
 
@@ -27,7 +27,7 @@ pub fn press(event: KeyEvent) {
     :port => orders.steer_to_port()
     :starboard => orders.steer_to_starboard()
     :steer => orders.steer_by_eye()
-    :notebook => book.set_open(not book.is_open)
+    :notebook => room.toggle_notebook()
     :let_go => orders.choose(none)
     :help => orders.show_help(true)
   }

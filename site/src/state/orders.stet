@@ -11,6 +11,7 @@ import ./book
 import ./eyes
 import ./pencil
 import ./questions
+import ./room
 
 // A landfall that has earned its page, and waits to be shown until she isn't typing a name.
 data Arrival { island: Island, is_news: Bool }
@@ -76,11 +77,16 @@ fn is_typing_name() -> Bool {
 
 fn show_arrival(shown: Arrival) {
   @arrival = none
-  book.open_page(shown.island)
+  room.turn_to(shown.island)
   if shown.is_news { @landfall = shown.island }
 }
 
 pub fn end_landfall() { @landfall = none }
+
+pub fn read_directions() {
+  end_landfall()
+  room.show_notebook()
+}
 
 pub fn find(star: StarId) {
   choose(star)

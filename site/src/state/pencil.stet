@@ -12,9 +12,18 @@ live saved = storage.slot<Sketch?>("sketch", none, area: :session)
 pub live draft = @saved.value
 pub live figure = @draft?.figure() else Figure {}
 
-pub fn begin(star: StarId) { @saved.set(Sketch { taps: [star] }) }
+// Whether she has asked for the notebook in its place, until she draws again.
+pub var is_set_aside = false
+
+pub fn set_aside(is_aside: Bool) { @is_set_aside = is_aside }
+
+pub fn begin(star: StarId) {
+  @is_set_aside = false
+  @saved.set(Sketch { taps: [star] })
+}
 
 pub fn tap(star: StarId) {
+  @is_set_aside = false
   if book.notebook.constellations.holding(star) is some(owner) {
     toasts.show("That star is already in {owner.name}.")
   } else {

@@ -32,7 +32,7 @@ pub view IslandPages() {
 
 view IslandPage(island: Island) {
   <article class="island-page">
-    <header><h2>{island.title}</h2><Skyline island={island}/></header>
+    <header id="island-name"><h2>{island.title}</h2><Skyline island={island}/></header>
     <p class="aside">{islands.tale(island)}</p>
     if island != boat.voyage.port {
       <p class="caution">

@@ -17,7 +17,7 @@ pub view Landfall(island: Island) {
     } else {
       <h2>"You have found {island.title}"</h2>
       <p>{islands.tale(island)}</p>
-      <button class="primary" on.click={orders.end_landfall()}>"Read its directions"</button>
+      <button class="primary" on.click={orders.read_directions()}>"Read its directions"</button>
     }
   </dialog.Dialog>
 }

@@ -1,11 +1,17 @@
 import widgets/tabs
 import ../state/book { Part }
+import ../state/room
 import ./constellation_list { ConstellationList }
 import ./island_page { IslandPages }
 import ./star_notes { StarNotes }
 
 pub view NotebookPanel() {
-  <aside class="notebook light" aria-label="Notebook">
+  <aside
+    id="notebook"
+    class="notebook light"
+    class.put-away={not room.shows_notebook}
+    aria-label="Notebook"
+  >
     <h1>"Islands Under Strange Stars"</h1>
     <tabs.Tabs
       id="parts"
