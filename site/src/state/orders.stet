@@ -77,6 +77,9 @@ fn is_typing_name() -> Bool {
 
 fn show_arrival(shown: Arrival) {
   @arrival = none
+
+  // She may have started over meanwhile.
+  if not book.notebook.found.has(shown.island) { return }
   room.turn_to(shown.island)
   if shown.is_news { @landfall = shown.island }
 }

@@ -133,3 +133,15 @@ test "the news comes once she leaves a name, and waits for a question about her 
   tab.click("Read its directions")
   expect shown(tab, ".island-page h2") == "Kavu"
 }
+
+test "a landfall that waited for a name isn't announced once she has started over" {
+  set_time_limit(3m)
+  tab = tab_for(:star)
+  begin_typing(tab, :star)
+  move_boat(tab, about_to_anchor())
+  expect becomes_true(2s, () => tab.is_visible("At anchor off Kavu"))
+  sailor.erase_everything(embark())
+  tab.press("escape")
+  wait(1s)
+  expect tab.is_visible("At anchor off Oruma") and not tab.is_visible("You have found Kavu")
+}
