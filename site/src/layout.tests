@@ -1,8 +1,10 @@
 // What lies where, in windows from a small phone's up, by mouse and by touch.
 import random
-import test_tabs { BoundingBox, BrowserTab, css }
+import test_tabs { BoundingBox, BrowserTab, becomes_true, css, wait }
 import ./rules/notebook { Notebook }
-import ./sailor { at_sea, embark, lies_inside, well_used_notebook }
+import ./sailor {
+  at_sea, embark, lies_inside, path_button, saved_notebook, shown, well_used_notebook,
+}
 
 with test_tabs
 
@@ -32,7 +34,7 @@ fn helm_fault(tab: BrowserTab, is_touch: Bool) -> Text? {
   (deck, buttons) = (tab.bounding_box(css(".deck")), tab.bounding_boxes(css(".helm button")))
   if buttons.size != 5 { return "a button is missing" }
   if tab.overflows_horizontally(css(".helm button")) { return "a label is cut off" }
-  neighbors = boxes(tab, ".overlay > :not(.helm, .tools), .tools, .sky-cards, .notebook")
+  neighbors = boxes(tab, ".words, .tools, .sky-cards, .notebook")
   for i, button in buttons {
     if not lies_inside(button, deck) { return "button {i} is outside the view" }
     if is_touch and min(button.width, button.height) < 44.0 { return "button {i} is too small" }
@@ -72,4 +74,85 @@ test "in any window, and whatever else is open, she can press every button of th
       expect (order, window, helm_fault(tab, is_touch)) == (order, window, none)
     }
   }
+}
+
+// Her eyes put a rising in the middle of the canvas, on a horizon just under 66% of the way down.
+fn rising_place(canvas: BoundingBox) -> (F64, F64) {
+  (canvas.width / 2.0, 0.66 * canvas.height + 0.0048 * (canvas.width + canvas.height))
+}
+
+// Says what hides a rising, or the card's buttons. In a run her eyes move on as each star comes up,
+// so 6 degrees on either side count too.
+fn watch_fault(tab: BrowserTab) -> Text? {
+  canvas = tab.bounding_box(css("canvas"))
+  (x, y) = rising_place(canvas)
+  reach = 0.029 * (canvas.width + canvas.height) + 14.0
+  place = BoundingBox {
+    x: canvas.x + x - reach,
+    y: canvas.y + y - 14.0,
+    width: 2.0 * reach,
+    height: 28.0,
+  }
+
+  if not lies_inside(place, tab.bounding_box(css(".deck"))) { return "it's off the screen" }
+  for part in [
+    ".overlay > :not(.helm, .tools)",
+    ".tools",
+    ".helm",
+    ".sky-cards",
+    ".notebook",
+    ".toast",
+  ] {
+    if boxes(tab, part).any(box => box.overlaps(place)) { return "it's behind {part}" }
+  }
+
+  cards = tab.bounding_box(css(".sky-cards"))
+  if not lies_inside(cards, tab.bounding_box(css(".app"))) { return "the card is off the screen" }
+  if boxes(tab, ".tools, .helm").any(box => box.overlaps(cards)) {
+    return "the card hides a button"
+  }
+
+  for button in tab.bounding_boxes(css("[aria-label='Chosen star'] button")) {
+    if not lies_inside(button, cards) { return "a button of the card is out of sight" }
+  }
+
+  none
+}
+
+// Whether the top of a gold ring is painted around the place of a rising.
+fn has_ring(tab: BrowserTab) -> Bool {
+  (x, y) = rising_place(tab.bounding_box(css("canvas")))
+  any up in 12..=15 {
+    color = tab.color_at(css("canvas"), x, y - F64(up))
+    color.r > 130 and color.r > color.b + 20
+  }
+}
+
+fn press(tab: BrowserTab, target: Str, is_touch: Bool) {
+  if is_touch { tab.tap(target) } else { tab.click(target) }
+}
+
+test "each star of a run comes up in plain sight, and she can then steer for the guide" {
+  set_time_limit(8m)
+  window = each((900, 600), (1024, 690), (1024, 768), (568, 320), (320, 568))
+  is_touch = each(false, true)
+  tab = embark(book: Notebook {}, window: window, is_touch: is_touch)
+  press(tab, path_button(2), is_touch)
+  for risen in 1..=4 {
+    expect becomes_true(6s, () => saved_notebook(tab).notes.size >= risen)
+    expect (risen, watch_fault(tab)) == (risen, none)
+  }
+
+  tab.set_reduced_motion(true)
+  expect becomes_true(2s, () => tab.is_visible("At anchor off Oruma"))
+  expect watch_fault(tab) == none and has_ring(tab)
+  for order in ["Steer where I look", "Steer for its rising"] {
+    press(tab, order, is_touch)
+    expect shown(tab, "#heading") == "Bow southeast (127°)"
+    press(tab, "Turn to port", is_touch)
+  }
+
+  for order in ["the brilliant white star", "Watch it rise"] { press(tab, order, is_touch) }
+  wait(500ms)
+  expect watch_fault(tab) == none and has_ring(tab)
 }

@@ -167,7 +167,9 @@ pub fn lies_inside(inner: BoundingBox, outer: BoundingBox) -> Bool {
 
 // Presses a key for each letter, wherever the focus is.
 pub fn type_on(tab: BrowserTab, letters: Str) {
-  for letter in letters.chars { tab.press(if letter == ' ' { "space" } else { "{letter}" }) }
+  for letter in letters.chars {
+    tab.press(if letter == ' ' { "space" } else { "{letter}" })
+  }
 }
 
 // From here, the boat anchors off Kavu some seven seconds after the sail is hoisted.

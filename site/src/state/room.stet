@@ -15,8 +15,8 @@ var is_small = Window.matches_media(small_window)
 // Whether the notebook has yet to be scrolled to the top of a landfall's page.
 var is_page_fresh = false
 
-pub live has_card = eyes.chosen is not none
-  or (pencil.draft is not none and not (@is_small and pencil.is_set_aside))
+pub live has_card =
+  eyes.chosen is not none or (pencil.draft is not none and not (@is_small and pencil.is_set_aside))
 
 pub live shows_notebook = book.is_open and not (@is_small and @has_card)
 pub live shows_sketch = not @is_small or (eyes.chosen is none and @has_card)
