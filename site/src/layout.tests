@@ -1,9 +1,10 @@
 // What lies where, in windows from a small phone's up, by mouse and by touch.
 import random
 import test_tabs { BoundingBox, BrowserTab, becomes_true, css, wait }
-import ./rules/notebook { Notebook }
+import ./rules/notebook { Note, Notebook, Passage, Whereabouts }
 import ./sailor {
-  at_sea, embark, lies_inside, path_button, saved_notebook, shown, well_used_notebook,
+  at_sea, embark, lies_inside, path_button, saved_notebook, shown, well_used_notebook, put_sketch,
+  with_bearings,
 }
 
 with test_tabs
@@ -54,9 +55,14 @@ test "on a touch screen, the whole helm is in the view of the sea, and a tap hoi
   expect helm_fault(tab, true) == none and tab.is_visible("Lower sail")
 }
 
-// She's at sea with land in sight, and the helm, the lookout and the coach all have much to say.
+// She's at sea with land in sight, and the helm, the coach and Ember's card have much to say.
 fn wordy_tab(is_touch: Bool) -> BrowserTab {
-  var known = well_used_notebook()
+  var known = with_bearings(known: well_used_notebook())
+  for passage in Passage.all {
+    whereabouts = Whereabouts.out_of(:skerrin)
+    known.add_note(Note { star: 24, passage, degrees: 112.0, whereabouts, hours_sailed: 120.0 })
+  }
+
   known.constellations.rename("the Heron", "the Heron Who Waits for the Tide")
   embark(book: known, voyage: at_sea(2.0, 20.0, 20.0, 88.0), is_touch: is_touch)
 }
@@ -96,7 +102,7 @@ fn watch_fault(tab: BrowserTab) -> Text? {
 
   if not lies_inside(place, tab.bounding_box(css(".deck"))) { return "it's off the screen" }
   for part in [
-    ".overlay > :not(.helm, .tools)",
+    ".words",
     ".tools",
     ".helm",
     ".sky-cards",
@@ -155,4 +161,28 @@ test "each star of a run comes up in plain sight, and she can then steer for the
   for order in ["the brilliant white star", "Watch it rise"] { press(tab, order, is_touch) }
   wait(500ms)
   expect watch_fault(tab) == none and has_ring(tab)
+}
+
+test "in any window, and whatever else is open, a rising is clear and the card's buttons show" {
+  set_time_limit(8m)
+  is_touch = each(false, true)
+  tab = wordy_tab(is_touch)
+  tab.set_reduced_motion(true)
+  for state in ["alone", "with a sketch and a message", "with the notebook closed"] {
+    tab.resize(1280, 800)
+    if state == "with a sketch and a message" {
+      tab.store(:local, "notebook.overtaken", "yes")
+      put_sketch(tab, [79, 56, 83])
+    }
+
+    tab.click("Ember of the Heron Who Waits for the Tide")
+    tab.click("Watch it rise")
+    wait(500ms)
+    if state == "with the notebook closed" { tab.click("Show the notebook") }
+    expect tab.is_visible("Put it astern") and has_ring(tab)
+    for window in windows() {
+      tab.resize(window.0, window.1)
+      expect (state, window, watch_fault(tab)) == (state, window, none)
+    }
+  }
 }
