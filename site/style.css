@@ -13,6 +13,11 @@
 }
 
 .app {
+  --notebook-width: min(380px, 100% - 340px);
+  --canvas-height: 100dvh;
+
+  /* A star that she watches comes up in the middle of the canvas, this far down. */
+  --horizon: calc(0.66 * var(--canvas-height));
   position: fixed;
   inset: 0;
   display: flex;
@@ -139,23 +144,36 @@ canvas:focus-visible + .aim {
 .sky-cards {
   position: absolute;
   inset: auto 1.2rem 4.1rem auto;
-  display: grid;
+  display: flex;
+  flex-direction: column;
   gap: 0.5rem;
   width: 19.5rem;
-  max-height: calc(100% - 5rem);
-  overflow: auto;
+  max-height: calc(100% - 11.2rem);
 }
 
 .sky-card {
   position: relative;
-  display: grid;
+  display: flex;
+  flex-direction: column;
   gap: 0.45rem;
   padding: 0.7rem 0.9rem 0.9rem;
+  overflow: auto;
   overflow-wrap: anywhere;
   border: 1px solid var(--glass-edge);
   border-radius: 0.8rem;
   background: var(--glass);
   pointer-events: auto;
+}
+
+/* Short of room, a sketch's card scrolls first, and then a star's notes, so that its buttons show. */
+.sky-card:not(.star-card) { flex-shrink: 1000; min-height: 4rem }
+.sky-card > * { flex: none }
+.sky-card > .notes:has(li) { flex: 0 1 auto; min-height: 1.5em; overflow: auto }
+
+/* While a star's card is open, the words and any messages end above its rising. */
+.app:has(.star-card) {
+  .words, .toasts { max-height: calc(var(--horizon) - 2.2rem) }
+  .toasts { --toasts-inset: 0.7rem auto auto 0.7rem; overflow: auto }
 }
 
 .sky-card header { display: flex; align-items: center; justify-content: space-between }
@@ -171,7 +189,7 @@ canvas:focus-visible + .aim {
   border: 0;
 }
 
-.choices button { width: 100% }
+.choices button { width: 100%; padding-inline: 0.25rem; line-height: 1.05; white-space: normal }
 .notes { margin: 0; padding: 0; list-style: none; font-size: 0.92rem }
 .notes:not(:has(li)) { position: absolute }
 .aside { font-size: 0.92rem; font-style: italic; opacity: 0.78 }
@@ -200,7 +218,7 @@ canvas:focus-visible + .aim {
   display: grid;
   grid-auto-rows: max-content;
   gap: 0.7rem;
-  width: min(380px, 100% - 340px);
+  width: var(--notebook-width);
   padding: 1.1rem 1.4rem;
   overflow: auto;
   overflow-wrap: anywhere;
@@ -287,10 +305,44 @@ dialog::backdrop { background: #02040c55 }
 @media (max-width: 760px) and (orientation: portrait) {
   .app { flex-direction: column }
   .notebook { width: auto; height: 42%; padding: 0.7rem 1rem; gap: 0.4rem; background: #e9dec4 }
-  .sky-cards { inset: auto 0.7rem 3.8rem; width: auto }
 
-  /* The horizon is two thirds of the way down the canvas, and has to stay above a full card. */
-  .has-card canvas { height: clamp(50%, (100% - 21rem) * 1.5, 100%) }
+  /* The horizon has to stay above a full card. Zooming in lowers it by a share of the window. */
+  .has-card { --canvas-height: clamp(50dvh, (100dvh - 21rem) * 1.5, 100dvh) }
+  .has-card canvas { height: var(--canvas-height) }
+
+  .sky-cards {
+    inset: auto 0.7rem 3.8rem;
+    width: auto;
+    max-height: calc(100% - var(--horizon) - 4.7rem - 1.45vw - 1.45vh);
+  }
+}
+
+/* In any other window, a star's card leaves the middle of the view clear, for 6 degrees and a ring. */
+@media (width > 760px), (orientation: landscape) {
+  .sky-cards:has(.star-card) { max-width: calc(47% - 3vh - 2.1rem) }
+}
+
+/* Beside the notebook, this view is too narrow for that, so the cards go under the notebook. */
+@media (760px < width <= 1120px) and (height > 500px),
+  (width <= 760px) and (height > 500px) and (orientation: landscape) {
+  .app:has(.star-card):has(.notebook) {
+    --cards-height: 19rem;
+
+    &:has(.sky-card + .star-card) { --cards-height: min(32rem, 80%) }
+    .notebook { height: calc(100% - var(--cards-height)) }
+
+    .sky-cards {
+      position: fixed;
+      inset: auto 0 0 auto;
+      width: var(--notebook-width);
+      max-width: none;
+      height: var(--cards-height);
+      max-height: none;
+      padding: 0.5rem;
+    }
+
+    .star-card { flex-grow: 1 }
+  }
 }
 
 @media (max-width: 760px), (max-height: 500px) {
@@ -309,4 +361,14 @@ dialog::backdrop { background: #02040c55 }
 
 @media (max-height: 500px) and (orientation: landscape) {
   .notebook { width: 40% }
+
+  /* A card needs all of this height, so the helm and the tools move over for it. */
+  .has-card .overlay { right: min(20.2rem, 42%) }
+
+  .has-card .sky-cards {
+    position: fixed;
+    inset: auto 0.7rem 0.7rem auto;
+    max-width: calc(42% - 0.7rem);
+    max-height: calc(100% - 1.4rem);
+  }
 }

@@ -15,7 +15,7 @@ import ./name_form { NameForm }
 pub view StarCard(id: StarId) {
   live star = stars.star(id)
 
-  <section class="sky-card" aria-label="Chosen star" tabindex="-1">
+  <section class="sky-card star-card" aria-label="Chosen star" tabindex="-1">
     <header>
       <h3 class="sentence tint-{@star.tint.name}">{book.notebook.star_name(id)}</h3>
       <button class="ghost icon small" aria-label="Close" on.click={orders.choose(none)}>
