@@ -82,9 +82,9 @@ test "in any window, and whatever else is open, she can press every button of th
   }
 }
 
-// Her eyes put a rising in the middle of the canvas, on a horizon just under 66% of the way down.
+// Her eyes put a rising in the middle of the canvas, on a horizon two thirds of the way down.
 fn rising_place(canvas: BoundingBox) -> (F64, F64) {
-  (canvas.width / 2.0, 0.66 * canvas.height + 0.0048 * (canvas.width + canvas.height))
+  (canvas.width / 2.0, 0.6573 * canvas.height + 0.0048 * (canvas.width + canvas.height))
 }
 
 // Says what hides a rising, or the card's buttons. In a run her eyes move on as each star comes up,
@@ -125,12 +125,12 @@ fn watch_fault(tab: BrowserTab) -> Text? {
   none
 }
 
-// Whether the top of a gold ring is painted around the place of a rising.
+// Whether the top of a gold ring is painted around the place of a rising. Its star climbs on.
 fn has_ring(tab: BrowserTab) -> Bool {
   (x, y) = rising_place(tab.bounding_box(css("canvas")))
-  any up in 12..=15 {
+  any up in 12..=16 {
     color = tab.color_at(css("canvas"), x, y - F64(up))
-    color.r > 130 and color.r > color.b + 20
+    color.r > 130 and color.g > color.b + 20
   }
 }
 
@@ -185,4 +185,14 @@ test "in any window, and whatever else is open, a rising is clear and the card's
       expect (state, window, watch_fault(tab)) == (state, window, none)
     }
   }
+}
+
+// From here, Oruma's mountain stands just where star 24 rises.
+test "an island that hides a rising leaves its ring in sight" {
+  set_time_limit(3m)
+  tab = embark(voyage: at_sea(22.0, -2.0, 20.0, 90.0))
+  tab.set_reduced_motion(true)
+  for order in ["the fierce amber star", "Watch it rise"] { tab.click(order) }
+  wait(1s)
+  expect shown(tab, "#standing") == "Rising in the east" and has_ring(tab)
 }
