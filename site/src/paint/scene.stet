@@ -33,13 +33,14 @@ pub fn Scene.paint(self, brush: Brush, book: Notebook) {
   marks.paint_zenith(brush)
   marks.paint_names(brush, book)
   marks.paint_sketch(brush, @figure)
-  if @chosen is some(star) { marks.paint_chosen(brush, star) }
   if @sighting is some(seen) {
     land.paint_cloud(brush, seen)
     land.paint_island(brush, seen)
     land.paint_birds(brush, seen)
   }
 
+  // This comes after the land, which may stand just where the star rises.
+  if @chosen is some(star) { marks.paint_chosen(brush, star) }
   sea.paint_water(brush)
   sea.paint_ripples(brush, @drift)
   sea.paint_reflections(brush)
