@@ -34,7 +34,7 @@ pub helper saver<T: Json + Copy + Owned>(
   live news = warning("{key}.overtaken", message)
   live other_tabs = storage.watch(key, on.outside_change: give_way())
 
-  // A tab that was frozen missed what the others saved. One that's hidden may be about to close.
+  // A tab that was frozen missed what the others saved. One that's hidden may never be shown again.
   task catch_up {
     restart on tab.visible
 
@@ -42,6 +42,8 @@ pub helper saver<T: Json + Copy + Owned>(
       saved.read_again()
       give_way()
     } else {
+      try_again()
+      await Window.wait_for(["pagehide"])
       try_again()
     }
   }

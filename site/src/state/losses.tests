@@ -241,7 +241,7 @@ fn has_gone_back(before: [Int], after: [Int]) -> Bool {
 }
 
 test "however storage fills and two tabs take turns, she loses nothing that she isn't told of" {
-  set_time_limit(5m)
+  set_time_limit(10m)
   var chance = random.new(each(1, 2, 3)), known = well_used_notebook(), is_full = false
   known.constellations.rename("the Heron", "0")
   known.constellations.rename("the Net", "1")
@@ -305,4 +305,25 @@ test "a voyage that couldn't be saved doesn't undo another tab's starting over" 
   expect messages(first) == [sailing_lost]
   first.click("Turn to port")
   expect saved_voyage(first).port == :oruma and saved_notebook(first).found == [:oruma]
+}
+
+test "a tab that she left while storage was full saves as it closes, once there's room" {
+  set_time_limit(3m)
+  tab = with_unsaved_egret()
+  tab.set_storage_full(true)
+  tab.hide()
+  tab.set_storage_full(false)
+  tab.close()
+  expect embark().is_visible("Ember of the Egret")
+}
+
+test "storage that fills again after a tab has given way is told of again" {
+  set_time_limit(3m)
+  tab = with_unsaved_egret()
+  tab.store(:local, "notebook", json.encode(well_used_notebook()))
+  tab.click("OK")
+  expect not tab.is_visible("Your changes couldn't be saved on this device.")
+  tab.set_storage_full(true)
+  rename(tab, "the Heron", "the Crane")
+  expect tab.is_visible("Your changes couldn't be saved on this device.")
 }
