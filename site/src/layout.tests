@@ -3,7 +3,7 @@ import random
 import test_tabs { BoundingBox, BrowserTab, becomes_true, css, wait }
 import ./rules/notebook { Note, Notebook, Passage, Whereabouts }
 import ./sailor {
-  at_sea, embark, lies_inside, path_button, saved_notebook, shown, well_used_notebook, put_sketch,
+  at_sea, embark, lies_inside, path_button, saved_notebook, saved_voyage, shown, well_used_notebook, put_sketch,
   with_bearings,
 }
 
@@ -158,8 +158,13 @@ test "each star of a run comes up in plain sight, and she can then steer for the
     press(tab, "Turn to port", is_touch)
   }
 
-  for order in ["the brilliant white star", "Watch it rise"] { press(tab, order, is_touch) }
-  wait(500ms)
+  // The card may come up under the pointer, where a quick second press would count as a double one.
+  for order in ["the brilliant white star", "Watch it rise"] {
+    press(tab, order, is_touch)
+    wait(1s)
+  }
+
+  expect saved_voyage(tab).hours.is_near(56.8, 0.05)
   expect watch_fault(tab) == none and has_ring(tab)
 }
 
@@ -195,4 +200,22 @@ test "an island that hides a rising leaves its ring in sight" {
   for order in ["the fierce amber star", "Watch it rise"] { tab.click(order) }
   wait(1s)
   expect shown(tab, "#standing") == "Rising in the east" and has_ring(tab)
+}
+
+test "words that don't fit can be scrolled, and those that do let the pointer through to the sky" {
+  set_time_limit(3m)
+  tab = wordy_tab(true)
+  tab.set_reduced_motion(each(false, true))
+  tab.click("Ember of the Heron Who Waits for the Tide")
+  tab.resize(568, 320)
+  wait(500ms)
+  expect not lies_inside(tab.bounding_box(css(".coach")), tab.bounding_box(css(".words")))
+  tab.scroll_by(css(".situation"), 0.0, 400.0)
+  wait(500ms)
+  expect lies_inside(tab.bounding_box(css(".coach")), tab.bounding_box(css(".words")))
+  tab.resize(1280, 800)
+  wait(500ms)
+
+  // This step fails if anything but the canvas is there.
+  tab.point_at(css("canvas"), 60.0, 35.0)
 }

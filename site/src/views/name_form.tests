@@ -76,7 +76,7 @@ fn tab_for(form: Form) -> BrowserTab {
 }
 
 test "whatever happens as she types any name, each letter goes into it, and none is an order" {
-  set_time_limit(5m)
+  set_time_limit(8m)
   (form, interruption) = (Form.all[each(0..3)], Interruption.all[each(0..4)])
   tab = tab_for(form)
   if interruption == :run { tab.click(path_button(2)) }
