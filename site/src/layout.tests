@@ -3,8 +3,8 @@ import random
 import test_tabs { BoundingBox, BrowserTab, becomes_true, css, wait }
 import ./rules/notebook { Note, Notebook, Passage, Whereabouts }
 import ./sailor {
-  at_sea, embark, lies_inside, path_button, saved_notebook, saved_voyage, shown, well_used_notebook, put_sketch,
-  with_bearings,
+  at_sea, embark, lies_inside, path_button, saved_notebook, saved_voyage, shown, well_used_notebook,
+  put_sketch, with_bearings,
 }
 
 with test_tabs
