@@ -108,3 +108,22 @@ test "a name that reads like another's is refused, and so is one that can't be s
   keep_as(tab, "The Net")
   expect shown(tab, ".constellation h3") == "the Heron | The Net"
 }
+
+test "Find opens a constellation's first star, and turns her eyes to it but not the bow" {
+  set_time_limit(3m)
+  tab = embark(book: well_used_notebook())
+  tab.click("Constellations")
+  for (name, standing) in [
+    ("the Net", "41° high in the west-northwest"),
+    ("the Heron", "Below the horizon"),
+  ] {
+    tab.click("Find {name}")
+    expect shown(tab, ".sky-card h3") == "The first star of {name}"
+    expect shown(tab, "#standing") == standing
+  }
+
+  wait(3s)
+  expect shown(tab, "#heading") == "Bow west (270°)"
+  tab.click("Steer where I look")
+  expect shown(tab, "#heading") == "Bow southeast (127°)"
+}

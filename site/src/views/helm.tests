@@ -204,3 +204,18 @@ test "the helm's glass spans all its words where the sun lies behind them, and f
     }
   }
 }
+
+test "the ice stops her with the sail up or down, and she can turn back from it" {
+  set_time_limit(3m)
+  tab = embark(voyage: at_sea(69.0, 0.0, 30.0, 0.0))
+  expect shown(tab, ".situation h2") == "Resting at sea"
+  tab.click("Hoist sail")
+  wait(7s)
+  expect shown(tab, ".situation h2") == "At the edge of the ice"
+  tab.click("Lower sail")
+  expect shown(tab, ".situation h2") == "At the edge of the ice"
+  at_the_ice = saved_voyage(tab)
+  for order in ["Lost? Turn back to Oruma", "Turn back"] { tab.click(order) }
+  expect shown(tab, ".situation h2") == "At anchor off Oruma"
+  expect (saved_voyage(tab).hours - at_the_ice.hours).is_near(19.2, 0.05)
+}

@@ -1,10 +1,10 @@
-import test_tabs { css, wait }
+import test_tabs { becomes_true, css, wait }
 import ../navigator
 import ../rules/constellations { Constellation, Line, Name }
 import ../rules/directions
 import ../rules/notebook { Note, Notebook }
 import ../rules/stars { Star, StarId }
-import ../sailor { at_sea, embark, shown, well_used_notebook }
+import ../sailor { at_sea, embark, keep_as, saved_notebook, shown, well_used_notebook }
 
 test "a page names the star over its own island, wherever the boat is" with test_tabs {
   set_time_limit(3m)
@@ -100,4 +100,22 @@ test "a long name wraps, and leaves room to show that its star was seen" with te
     expect mark.x + mark.width <= F64(width)
       and not mark.overlaps(tab.bounding_box(css(".seen button")))
   }
+}
+
+// The path to Kavu is stars 4, 18, 25 and 46.
+test "of two stars with one name, a tap finds the one that the path means" with test_tabs {
+  set_time_limit(3m)
+  tab = embark()
+  for star in ["the brilliant white star", "the brilliant green star"] {
+    for order in [star, "Name this star"] { tab.click(order) }
+    keep_as(tab, "Twin")
+  }
+
+  tab.click("Close")
+  tab.click(css(".leg li button", text: "Twin"))
+  tab.click("Watch it rise")
+  expect becomes_true(8s, () => shown(tab, ".sky-card li") == "Rose southeast (132°) at Oruma.")
+  expect saved_notebook(tab).notes.map(note => note.star) == [18]
+  expect tab.texts(css(".leg:nth-of-type(2) .path-star button"))[..2] == ["Twin", "Twin"]
+  expect tab.texts(css(".leg:nth-of-type(2) small"))[..2] == ["not yet seen", "seen to rise"]
 }

@@ -1,12 +1,12 @@
 // Whether the notebook comes into view when she asks for it, where a card can take its place.
 import random
-import test_tabs { BrowserTab, becomes_true, css }
+import test_tabs { BrowserTab, becomes_true, css, wait }
 import ../rules/constellations { Line }
 import ../rules/islands { Island }
 import ../rules/notebook { Notebook }
 import ../sailor {
   about_to_anchor, anchor_off_kavu, embark, lies_inside, move_boat, near_kavu, path_button,
-  put_sketch, saved_notebook, shown,
+  put_sketch, saved_notebook, shown, tap_star,
 }
 
 with test_tabs
@@ -42,6 +42,19 @@ test "on a phone, one press shows the notebook in place of a star's card" {
   expect tab.is_visible("Directions")
 }
 
+// The run notes star 4, and then waits for star 18.
+test "on a phone, showing the notebook ends a run, which keeps its notes" {
+  set_time_limit(3m)
+  tab = embark(window: (360, 640))
+  tab.click(path_button(2))
+  expect becomes_true(6s, () => shown(tab, ".sky-card h3") == "The brilliant green star")
+  tab.click("Show the notebook")
+  wait(20s)
+  expect tab.count(css(".sky-card")) == 0 and tab.is_visible("At anchor off Oruma")
+  expect shown(tab, ".watch-path button") == "Watch this path rise | Watch this path rise"
+  expect saved_notebook(tab).notes.map(note => note.star) == [4]
+}
+
 test "on a phone, one press shows the notebook in place of a sketch, which she can still keep" {
   set_time_limit(3m)
   tab = embark(window: (360, 640))
@@ -55,6 +68,19 @@ test "on a phone, one press shows the notebook in place of a sketch, which she c
   tab.click("Keep")
   expect saved_notebook(tab).constellations.all[0].lines
     == [Line { from: 21, to: 26 }, Line { from: 26, to: 79 }]
+}
+
+test "on a phone, a tap on a star brings back a sketch that was set aside, and draws on" {
+  set_time_limit(3m)
+  tab = embark(window: (360, 640))
+  put_sketch(tab, [21, 26])
+  tab.type("Its name", "the Eel")
+  tab.click("Show the notebook")
+  wait(500ms)
+  expect tab.is_visible("Directions") and shown(tab, "#lines") == ""
+  tap_star(tab, 79)
+  expect not tab.is_visible("Directions")
+  expect shown(tab, "#lines") == "2 lines" and tab.value("Its name") == "the Eel"
 }
 
 const windows = [(320, 568), (568, 320), (760, 1000), (1200, 500), (600, 520), (1280, 800)]

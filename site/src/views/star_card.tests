@@ -207,3 +207,17 @@ test "the keyboard can pick a star that's just above the sea" {
   expect (ring.x + ring.width / 2.0).is_near(450.0, 1.0)
   expect (ring.y + ring.height / 2.0).is_near(525.9, 1.0)
 }
+
+test "a faint star can't be watched at a moment that daylight would hide" {
+  set_time_limit(3m)
+  tab = embark()
+  for (star, name, can_watch_rise) in [
+    (201, "A faint white star", true),
+    (208, "A faint gold star", false),
+  ] {
+    tap_star(tab, star)
+    expect shown(tab, ".sky-card h3") == name and tab.is_visible("Daylight hides part of its path.")
+    expect tab.is_enabled("Watch it rise") == can_watch_rise and tab.is_disabled("Watch it peak")
+    tab.click("Close")
+  }
+}
