@@ -52,6 +52,9 @@ test "on a touch screen, the whole helm is in the view of the sea, and a tap hoi
   tab = embark(window: window, is_touch: true)
   expect helm_fault(tab, true) == none and tab.is_visible("Directions")
   tab.tap("Hoist sail")
+
+  // A pressed button shrinks a little, and Chromium keeps it pressed for a moment after a tap.
+  expect becomes_true(20s, () => tab.count(css("button:active")) == 0)
   expect helm_fault(tab, true) == none and tab.is_visible("Lower sail")
 }
 
