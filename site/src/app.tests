@@ -1,10 +1,11 @@
 import json
-import test_tabs { BrowserTab, becomes_true, css, wait }
+import test_tabs { becomes_true, css, wait }
+import ./paint/easel { rising_place }
 import ./rules/islands { Island }
 import ./rules/notebook { Note, Notebook, Passage }
 import ./sailor {
-  at_sea, embark, keep_as, saved_voyage, shown, sketch, tap_sky, tap_star, well_used_notebook,
-  with_bearings,
+  at_sea, embark, far_from_land, keep_as, near_kavu, saved_voyage, shown, sketch,
+  well_used_notebook, with_bearings,
 }
 
 with test_tabs
@@ -76,7 +77,7 @@ test "the coach and the directions lead to Kavu, which earns a page with the way
 
 test "a reload finds the boat where it was, with its sail down" {
   set_time_limit(3m)
-  tab = embark(book: with_bearings(), voyage: at_sea(-50.0, 0.0, 30.0, 90.0))
+  tab = embark(book: with_bearings(), voyage: far_from_land())
   tab.click("Hoist sail")
   tab.click("Hurry")
   wait(3s)
@@ -134,7 +135,7 @@ test "the keyboard sails the boat and picks a star, but not while a name is bein
 test "the voyage waits for the help, and starting over erases everything" {
   set_time_limit(3m)
   known = Notebook { ..well_used_notebook(), found: [:oruma, :kavu] }
-  tab = embark(book: known, voyage: at_sea(-50.0, 0.0, 30.0, 90.0))
+  tab = embark(book: known, voyage: far_from_land())
   tab.click("Hoist sail")
   tab.click("Help")
   wait(3s)
@@ -161,7 +162,7 @@ test "the helm fits a phone, and a star's card takes the notebook's place" {
 
 test "a reload in the middle of a landfall still earns the page" {
   set_time_limit(3m)
-  tab = embark(voyage: at_sea(2.0, 24.0, 20.0, 90.0))
+  tab = embark(voyage: near_kavu())
   tab.click("Hoist sail")
   expect becomes_true(5s, () => tab.is_visible("Rounding the reef"))
   tab.reload()
@@ -187,7 +188,7 @@ test "damaged saves and random steps don't break the page" {
 test "the voyage waits while she's asked about starting over, and a no loses nothing" {
   set_time_limit(3m)
   known = Notebook { ..well_used_notebook(), found: [:oruma, :kavu] }
-  tab = embark(book: known, voyage: at_sea(-50.0, 0.0, 30.0, 90.0))
+  tab = embark(book: known, voyage: far_from_land())
   tab.click("Hoist sail")
   tab.click("Hurry")
   tab.click("Help")
@@ -218,7 +219,7 @@ test "a tab that slept through a voyage and a rename wakes to both" {
 
 test "a tab that comes back to no news sails on, even with changes that couldn't be saved" {
   set_time_limit(3m)
-  tab = embark(book: well_used_notebook(), voyage: at_sea(-50.0, 0.0, 30.0, 90.0))
+  tab = embark(book: well_used_notebook(), voyage: far_from_land())
   tab.set_storage_full(each(false, true))
   tab.click("Constellations")
   tab.click("Rename the Net")
@@ -233,8 +234,7 @@ test "a tab that comes back to no news sails on, even with changes that couldn't
 
 test "an order in another tab doesn't put the boat back to the last whole hour" {
   set_time_limit(3m)
-  (first, second) =
-    (embark(book: with_bearings(), voyage: at_sea(-50.0, 0.0, 30.0, 90.0)), embark())
+  (first, second) = (embark(book: with_bearings(), voyage: far_from_land()), embark())
   first.click("Hoist sail")
   wait(2500ms)
   expect shown(first, "#sailed") == "1 hour sailed"
@@ -249,7 +249,7 @@ test "an order in another tab doesn't put the boat back to the last whole hour" 
 // Under sail, a second is 0.3 hours. The first frame of a watch for star 21 is 2.5 hours.
 test "however she leaves a tab that's under way, the boat is saved as she last saw it" {
   set_time_limit(5m)
-  tab = embark(book: well_used_notebook(), voyage: at_sea(-50.0, 0.0, 30.0, 90.0))
+  tab = embark(book: well_used_notebook(), voyage: far_from_land())
   (order, hours) = each(("Hoist sail", 0.15), ("Watch it peak", 2.5))
   tab.click("Star notes")
   tab.click("the first star of the Net")
@@ -264,17 +264,11 @@ test "however she leaves a tab that's under way, the boat is saved as she last s
 
 test "a tab that's at rest doesn't stop another's sailing when it's hidden" {
   set_time_limit(3m)
-  (first, second) = (embark(voyage: at_sea(-50.0, 0.0, 30.0, 90.0)), embark())
+  (first, second) = (embark(voyage: far_from_land()), embark())
   first.click("Hoist sail")
   wait(2500ms)
   second.hide()
   expect first.is_visible("Under sail") and shown(first, "#sailed") == "1 hour sailed"
-}
-
-// A level gaze has the horizon just under 66% of the way down the canvas.
-fn horizon_y(tab: BrowserTab) -> F64 {
-  box = tab.bounding_box(css("canvas"))
-  box.y + 0.66 * box.height + 0.005 * (box.width + box.height)
 }
 
 test "on a small phone, a star's card doesn't cover the star as it rises" {
@@ -286,7 +280,7 @@ test "on a small phone, a star's card doesn't cover the star as it rises" {
   tab.click("Watch it rise")
   wait(500ms)
   expect shown(tab, "#standing") == "Rising in the southeast"
-  expect horizon_y(tab) < tab.bounding_box(css(".sky-card")).y
+  expect rising_place(tab).y + 3.0 < tab.bounding_box(css(".sky-card")).y
 }
 
 // Ember's card has both notes, and a name that takes two lines on the narrowest of these. Notes
@@ -313,7 +307,7 @@ test "on any phone, a full card leaves clear the place where its star rises" {
   for (width, height) in [(320, 568), (375, 553), (390, 664), (412, 780), (667, 375), (844, 390)] {
     tab.resize(width, height)
     card = tab.bounding_box(css(".sky-card"))
-    is_clear = horizon_y(tab) < card.y or F64(width) / 2.0 < card.x
+    is_clear = rising_place(tab).y + 3.0 < card.y or F64(width) / 2.0 < card.x
     expect (width, height, is_clear) == (width, height, true)
   }
 }

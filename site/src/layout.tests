@@ -1,6 +1,8 @@
 // What lies where, in windows from a small phone's up, by mouse and by touch.
 import random
 import test_tabs { BoundingBox, BrowserTab, becomes_true, css, wait }
+import ./navigator { Pixel }
+import ./paint/easel { rising_place }
 import ./rules/notebook { Note, Notebook, Passage, Whereabouts }
 import ./sailor {
   at_sea, embark, lies_inside, path_button, saved_notebook, saved_voyage, shown, well_used_notebook,
@@ -85,16 +87,11 @@ test "in any window, and whatever else is open, she can press every button of th
   }
 }
 
-// Her eyes put a rising in the middle of the canvas, on a horizon two thirds of the way down.
-fn rising_place(canvas: BoundingBox) -> (F64, F64) {
-  (canvas.width / 2.0, 0.6573 * canvas.height + 0.0048 * (canvas.width + canvas.height))
-}
-
 // Says what hides a rising, or the card's buttons. In a run her eyes move on as each star comes up,
 // so 6 degrees on either side count too.
 fn watch_fault(tab: BrowserTab) -> Text? {
   canvas = tab.bounding_box(css("canvas"))
-  (x, y) = rising_place(canvas)
+  Pixel { x, y } = rising_place(tab)
   reach = 0.029 * (canvas.width + canvas.height) + 14.0
   place = BoundingBox {
     x: canvas.x + x - reach,
@@ -130,7 +127,7 @@ fn watch_fault(tab: BrowserTab) -> Text? {
 
 // Whether the top of a gold ring is painted around the place of a rising. Its star climbs on.
 fn has_ring(tab: BrowserTab) -> Bool {
-  (x, y) = rising_place(tab.bounding_box(css("canvas")))
+  Pixel { x, y } = rising_place(tab)
   any up in 12..=16 {
     color = tab.color_at(css("canvas"), x, y - F64(up))
     color.r > 130 and color.g > color.b + 20

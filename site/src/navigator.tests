@@ -49,11 +49,16 @@ pub fn Fix.over_equator(self, eastward: F64, radii: F64) -> Sight {
   Sight { bearing, altitude: angle(radii * cos(arc) - 1.0, radii * sin(arc)) }
 }
 
-// The canvas is 900 by 800, so its scale is 935, and the gaze meets it at (450, 525.9).
+// Where something is painted, if it's this many degrees to the right of her gaze and this high.
+// Most tests have a canvas of 900 by 800, whose scale is 935. The gaze meets that at (450, 525.9).
+pub fn on_canvas(right: F64, altitude: F64, width: F64 = 900.0, height: F64 = 800.0) -> Pixel {
+  (arc, slant) = great_circle(1.0, altitude, right)
+  distance = 0.55 * (width + height) * sin(arc / 2.0) / cos(arc / 2.0)
+  Pixel { x: width / 2.0 + distance * sin(slant), y: 0.65737 * height - distance * cos(slant) }
+}
+
 pub fn Fix.pixel(self, sight: Sight) -> Pixel {
-  (arc, slant) = great_circle(1.0, sight.altitude, sight.bearing - @heading)
-  distance = 935.0 * sin(arc / 2.0) / cos(arc / 2.0)
-  Pixel { x: 450.0 + distance * sin(slant), y: 525.9 - distance * cos(slant) }
+  on_canvas(sight.bearing - @heading, sight.altitude)
 }
 
 pub fn Pixel.is_in_the_sky(self) -> Bool { 20.0 < @x < 880.0 and 20.0 < @y < 510.0 }

@@ -1,8 +1,9 @@
-// Steps that the page tests share.
+// Steps and starting points that the tests share.
 import json
 import test_tabs { BoundingBox, BrowserTab, becomes_true, css, open_blank_tab, wait }
 import ./rules/camera { Camera, Gaze, Point }
 import ./rules/constellations { Constellation, Line }
+import ./rules/directions { Leg }
 import ./rules/islands { Island }
 import ./rules/notebook { Note, Notebook }
 import ./rules/sketch { Sketch }
@@ -10,8 +11,11 @@ import ./rules/sky
 import ./rules/stars { StarId }
 import ./rules/voyage { Voyage }
 
-// Every frame is painted, so tests run few of them.
-pub fn embark(
+pub const every_leg: List<Leg> = Island.all.flat_map(island => directions.page(island, Island.all))
+
+// A tab with this in its storage, which has yet to open the page. Every frame is painted, so tests
+// run few of them.
+pub fn stocked_tab(
   book: Notebook? = none,
   voyage: Voyage? = none,
   window: (Int, Int) = (1280, 800),
@@ -23,6 +27,17 @@ pub fn embark(
   tab.set_frame_rate(2)
   if book is some(saved) { tab.store(:local, "notebook", json.encode(saved)) }
   if voyage is some(saved) { tab.store(:local, "voyage", json.encode(saved)) }
+  tab
+}
+
+// Opens the page, and lets it paint its first frames.
+pub fn embark(
+  book: Notebook? = none,
+  voyage: Voyage? = none,
+  window: (Int, Int) = (1280, 800),
+  is_touch: Bool = false,
+) -> BrowserTab {
+  tab = stocked_tab(book: book, voyage: voyage, window: window, is_touch: is_touch)
   tab.visit("/")
   wait(1500ms)
   tab
@@ -148,6 +163,13 @@ pub fn knowing_ember() -> Notebook {
 // The button that watches the path of a page's first leg, or its second, and so on.
 pub fn path_button(leg: Int) -> Text { css(".leg:nth-of-type({leg}) .watch-path button") }
 
+// With reduced motion, each watch takes just a frame, and a click lets several pass.
+pub fn watch_at_once(tab: BrowserTab, leg: Int) {
+  tab.set_reduced_motion(true)
+  tab.click(path_button(leg))
+  expect becomes_true(4s, () => not tab.is_visible("Watching the sky"))
+}
+
 pub fn saved_notebook(tab: BrowserTab) -> Notebook {
   json.decode<Notebook>(tab.stored(:local, "notebook") else "")
 }
@@ -171,6 +193,10 @@ pub fn type_on(tab: BrowserTab, letters: Str) {
     tab.press(if letter == ' ' { "space" } else { "{letter}" })
   }
 }
+
+// There's no sign of land for many hours around, so no landfall interrupts her, nothing ends a
+// hurry, and only a star can give her bearings.
+pub fn far_from_land(port: Island = :oruma) -> Voyage { at_sea(-50.0, 0.0, 30.0, 90.0, port: port) }
 
 // From here, the boat anchors off Kavu some seven seconds after the sail is hoisted.
 pub fn near_kavu() -> Voyage { at_sea(2.0, 24.0, 20.0, 90.0) }

@@ -1,6 +1,6 @@
 // Steps that the tests of the painting share.
 import test_tabs { BrowserTab, css }
-import ../navigator { Fix, Pixel }
+import ../navigator { Fix, Pixel, on_canvas }
 import ../rules/notebook { Notebook }
 import ../rules/stars { StarId }
 import ../rules/voyage { Voyage }
@@ -34,4 +34,10 @@ pub fn background(tab: BrowserTab, at: Pixel) -> Int {
 
 pub fn star_pixel(fix: Fix, id: StarId) -> Pixel {
   fix.pixel(fix.sight(stars.star(id).declination, stars.star(id).ascension))
+}
+
+// Her eyes put a rising straight ahead, on the horizon. This is in the canvas's own pixels.
+pub fn rising_place(tab: BrowserTab) -> Pixel {
+  canvas = tab.bounding_box(css("canvas"))
+  on_canvas(0.0, 0.0, width: canvas.width, height: canvas.height)
 }

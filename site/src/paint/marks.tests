@@ -1,9 +1,9 @@
 import json
-import test_tabs { BrowserTab, becomes_true, css, wait }
+import test_tabs { BrowserTab, css, wait }
 import ../navigator { Fix, Pixel, Sight }
 import ../rules/constellations { Constellation, Name }
 import ../sailor {
-  embark, keep_as, knowing_ember, path_button, saved_voyage, shown, tap_sky, with_bearings,
+  embark, keep_as, knowing_ember, saved_voyage, shown, tap_sky, watch_at_once, with_bearings,
   with_risings,
 }
 import ./easel { background, hold_still, light, star_pixel, still_view, voyage_at }
@@ -143,9 +143,8 @@ fn marked_stars(tab: BrowserTab) -> List<StarId> {
 test "bound for Kavu, just the star that the helm names has the steering mark, and only under sail" {
   set_time_limit(5m)
   tab = embark()
-  tab.set_reduced_motion(true)
-  tab.click(path_button(2))
-  expect becomes_true(4s, () => tab.is_visible("At anchor off Oruma"))
+  watch_at_once(tab, 2)
+  expect tab.is_visible("At anchor off Oruma")
   for order in ["Steer for its rising", "Hoist sail"] { tab.click(order) }
   stretches: List<(Duration, Duration, F64, List<StarId>, Str)> = [
     (1500ms, 500ms, 1.0, [4], "Steering by the brilliant white star"),

@@ -1,8 +1,7 @@
 import ../navigator { Fix }
+import ../sailor { every_leg }
 import ./sky { Sky }
 import ./words
-
-pub fn every_leg() -> List<Leg> { Island.all.flat_map(island => page(island, Island.all)) }
 
 // Finds where a star rises as a sailor would, by watching the horizon for a whole day.
 fn watched_rising(star: Star, island: Island) -> F64? {
@@ -17,8 +16,8 @@ fn watched_rising(star: Star, island: Island) -> F64? {
 }
 
 test "every leg has a bright star that's seen to rise on its line" {
-  expect every_leg().size == 28
-  for each in every_leg() {
+  expect every_leg.size == 28
+  for each in every_leg {
     guide = each.guide else panic("no guide from {each.from.title} to {each.to.title}")
     rising = watched_rising(guide, each.from) else panic("the guide never rose")
     steered = if each.side == :ahead { rising } else { rising + 180.0 }
@@ -28,7 +27,7 @@ test "every leg has a bright star that's seen to rise on its line" {
 }
 
 test "every island has a bright star that's seen to pass over it" {
-  for each in every_leg() {
+  for each in every_leg {
     star = each.overhead else panic("no star over {each.to.title}")
     heights =
       List.filled_by(1440, minute => Sky(each.to.place(), F64(minute) / 60.0).direction_of(star).z)
@@ -90,7 +89,7 @@ test "a path ends with the hours that its page states" {
 
 test "every path is what a navigator sees come up on its line, from the guide on" {
   set_time_limit(2m)
-  for each in every_leg() {
+  for each in every_leg {
     line = if each.heading <= 180.0 { each.heading } else { each.heading - 180.0 }
     (latitude, longitude) = (each.from.latitude, each.from.anchorage().longitude)
     on_line = stars.catalog[..96].filter(

@@ -1,6 +1,6 @@
 import json
 import ../navigator { Fix }
-import ../sailor { at_sea }
+import ../sailor { at_sea, every_leg }
 import ./notebook { Note }
 import ./words
 
@@ -91,7 +91,8 @@ fn next_rising(fix: Fix, id: StarId) -> F64? {
   fix.hours + (above - fix.hours).floor_mod(24.0)
 }
 
-// The ticket's own words, as a whole timetable that's drawn up before the run begins.
+// A run's whole timetable, drawn up before it begins: each unseen star that rises here, soonest
+// first, and then the guide, unless that was the last to come up.
 fn planned(fix: Fix, path: [StarId], seen: [StarId]) -> List<(StarId, F64)> {
   var plan = List<(StarId, F64)>()
   for id in path {
@@ -133,14 +134,12 @@ fn check_run(start: Voyage, leg: Leg, learned: u8, frame: F64) {
   expect voyage.activity == if plan.is_empty() { start.activity } else { :resting }
 }
 
-const all_legs: List<Leg> = Island.all.flat_map(island => directions.page(island, Island.all))
-
 test "on all 28 legs, at any hour, a run keeps to the navigator's timetable" (
   minutes: u16,
   learned: u8,
 ) {
   set_time_limit(3m)
-  for leg in all_legs {
+  for leg in every_leg {
     check_run(Voyage(port: leg.from, hours: F64(minutes) / 60.0), leg, learned, 100.0)
   }
 }
@@ -156,7 +155,7 @@ test "so does one that's begun under sail, anywhere at sea" (
   var voyage = at_sea(0.54 * F64(north), 1.41 * F64(east), F64(minutes) / 60.0, 90.0)
   voyage.hoist_sail()
   _ = voyage.advance(1.0, [])
-  if voyage.activity != :mooring { check_run(voyage, all_legs[leg % 28], learned, 0.5) }
+  if voyage.activity != :mooring { check_run(voyage, every_leg[leg % 28], learned, 0.5) }
 }
 
 test "whatever ends a watch ends its run, and another watch doesn't take the run up" {

@@ -1,5 +1,5 @@
 import ../navigator { Fix }
-import ../sailor { at_sea, with_risings }
+import ../sailor { at_sea, every_leg, far_from_land, near_kavu, with_risings }
 import ./directions { Leg }
 import ./notebook { Notebook }
 import ./signs
@@ -47,10 +47,8 @@ fn follow(leg: Leg) -> Event? {
 }
 
 test "every leg of every page leads to its island, despite the currents" {
-  for island in Island.all {
-    for leg in directions.page(island, Island.all) {
-      expect (leg.from, follow(leg)) == (leg.from, some(Event.anchored(leg.to)))
-    }
+  for leg in every_leg {
+    expect (leg.from, follow(leg)) == (leg.from, some(Event.anchored(leg.to)))
   }
 }
 
@@ -251,7 +249,7 @@ fn sights_land(leg: Leg, known: [KnownStar], late: F64 = 0.0, frame: F64 = 0.5) 
 test "on all 28 legs, the path brings her to the cloud if she leaves within an hour of the guide" {
   set_time_limit(3m)
   everything = stars.catalog[..96].map(star => star.id)
-  for leg in Island.all.flat_map(island => directions.page(island, Island.all)) {
+  for leg in every_leg {
     path = leg.path().map(star => star.id)
     for quarters in -4..=4 {
       is_sighted = sights_land(leg, knowing(path), late: F64(quarters) / 4.0)
@@ -302,7 +300,7 @@ test "bound for Kavu, she steers by each star in turn, and then by the sign of l
 // Frames come 60 or 2 to a second, and hurrying makes each four times as long.
 test "the swell swings the bow 8 degrees an hour up to 40, at any pace, and the boat follows it" {
   frames_an_hour = each(200, 50, 7, 1)
-  var voyage = at_sea(-50.0, 0.0, 30.0, 90.0)
+  var voyage = far_from_land()
   voyage.hoist_sail()
   for bow in [98.0, 106.0, 114.0, 122.0, 130.0, 130.0, 130.0] {
     (from, before) = (copy voyage.place, voyage.heading())
@@ -334,7 +332,7 @@ test "with the sail down the bow stays put, and it comes back to the course as s
 }
 
 test "turning back and anchoring each end her course, and the swing from it" {
-  var voyage = Voyage { ..at_sea(2.0, 24.0, 20.0, 90.0), swing: 40.0 }
+  var voyage = Voyage { ..near_kavu(), swing: 40.0 }
   if each("turns back", "anchors") == "turns back" {
     voyage.turn_back()
   } else {

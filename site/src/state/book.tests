@@ -4,15 +4,15 @@ import ../rules/constellations { Constellation, Line }
 import ../rules/notebook { Note, Notebook }
 import ../rules/voyage { Voyage }
 import ../sailor {
-  anchor_off_kavu, at_sea, embark, erase_everything, keep_as, saved_notebook, saved_voyage, shown,
-  sketch, well_used_notebook,
+  anchor_off_kavu, at_sea, embark, erase_everything, far_from_land, keep_as, near_kavu,
+  saved_notebook, saved_voyage, shown, sketch, well_used_notebook,
 }
 
 with test_tabs
 
 test "a landfall that couldn't be saved still has its page, until she starts over" {
   set_time_limit(3m)
-  tab = embark(voyage: at_sea(2.0, 24.0, 20.0, 90.0))
+  tab = embark(voyage: near_kavu())
   tab.set_storage_full(true)
   anchor_off_kavu(tab)
   tab.set_storage_full(false)
@@ -42,7 +42,7 @@ test "wherever she has got to, her last anchorage has its page, and a landfall u
   set_time_limit(5m)
   (voyage, later) = each(
     (Voyage(port: :kavu), "Oruma | Kavu"),
-    (at_sea(-50.0, 0.0, 30.0, 90.0, port: :kavu), "Oruma | Kavu"),
+    (far_from_land(port: :kavu), "Oruma | Kavu"),
     (mooring_from_kavu(2.0, 27.0), "Oruma | Kavu"),
     (mooring_from_kavu(13.0, 62.0), "Oruma | Kavu | Ilune"),
   )
@@ -58,7 +58,7 @@ test "wherever she has got to, her last anchorage has its page, and a landfall u
 
 test "what couldn't be saved is saved with the next order, and another tab then starts over" {
   set_time_limit(3m)
-  (first, second) = (embark(voyage: at_sea(2.0, 24.0, 20.0, 90.0)), embark())
+  (first, second) = (embark(voyage: near_kavu()), embark())
   second.hide()
   first.set_storage_full(true)
   anchor_off_kavu(first)
@@ -99,7 +99,7 @@ fn full_notebook() -> Notebook {
 
 test "finding an island adds its page, and leaves all the rest" {
   set_time_limit(3m)
-  tab = embark(book: full_notebook(), voyage: at_sea(2.0, 24.0, 20.0, 90.0))
+  tab = embark(book: full_notebook(), voyage: near_kavu())
   anchor_off_kavu(tab)
   for _ in 0..2 {
     expect saved_notebook(tab) == Notebook { ..full_notebook(), found: [:oruma, :tessil, :kavu] }

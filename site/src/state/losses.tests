@@ -1,11 +1,11 @@
 import json
 import random
-import test_tabs { BrowserTab, becomes_true, css, open_blank_tab, wait }
+import test_tabs { BrowserTab, css, wait }
 import ../rules/notebook { Notebook }
 import ../rules/voyage { Voyage }
 import ../sailor {
-  embark, erase_everything, keep_as, path_button, saved_notebook, saved_voyage, shown,
-  well_used_notebook,
+  embark, erase_everything, keep_as, saved_notebook, saved_voyage, shown, stocked_tab,
+  watch_at_once, well_used_notebook,
 }
 
 with test_tabs
@@ -24,11 +24,8 @@ fn messages(tab: BrowserTab) -> List<Text> {
 
 // She was at anchor off Kavu with a well-used notebook, until one of them was damaged.
 fn damaged(key: Str, text: Str = "torn") -> BrowserTab {
-  tab = open_blank_tab()
-  tab.set_frame_rate(2)
   known = Notebook { ..well_used_notebook(), found: [:oruma, :kavu] }
-  tab.store(:local, "notebook", json.encode(known))
-  tab.store(:local, "voyage", json.encode(Voyage(port: :kavu)))
+  tab = stocked_tab(book: known, voyage: Voyage(port: :kavu))
   tab.store(:local, key, text)
   tab.visit("/")
   tab
@@ -169,12 +166,6 @@ fn rename(tab: BrowserTab, from: Str, to: Str) {
   keep_as(tab, to)
 }
 
-fn run_path(tab: BrowserTab, leg: Int) {
-  tab.set_reduced_motion(true)
-  for order in ["Directions", path_button(leg)] { tab.click(order) }
-  expect becomes_true(6s, () => tab.is_visible("At anchor off Oruma"))
-}
-
 // The Heron became the Egret while storage was full, and now there's room.
 fn with_unsaved_egret() -> BrowserTab {
   tab = embark(book: Notebook { ..well_used_notebook(), notes: [] })
@@ -191,7 +182,9 @@ test "a tab whose save failed goes on saving after another has saved, and tells 
   (first, second) = (with_unsaved_egret(), embark())
   rename(second, "the Net", "the Trap")
   second.close()
-  run_path(first, 1)
+  first.click("Directions")
+  watch_at_once(first, 1)
+  expect first.is_visible("At anchor off Oruma")
   first.click("Constellations")
   rename(first, first.texts(css(".constellation h3"))[0], "the Crane")
   first.reload()
@@ -207,7 +200,9 @@ test "a tab whose save failed goes on saving after another has started over" {
   set_time_limit(3m)
   (first, second) = (with_unsaved_egret(), embark())
   erase_everything(second)
-  run_path(first, 2)
+  first.click("Directions")
+  watch_at_once(first, 2)
+  expect first.is_visible("At anchor off Oruma")
   first.reload()
   expect saved_notebook(first).constellations.all.is_empty()
   expect saved_notebook(first).compass_stars() == [4, 18, 25, 46] and first.count(css(".seen")) == 4

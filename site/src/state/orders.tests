@@ -3,7 +3,10 @@ import test_tabs { BrowserTab, becomes_true, css, wait }
 import ../rules/notebook { Notebook }
 import ../rules/voyage { Voyage }
 import ../rules/words
-import ../sailor { at_sea, embark, path_button, saved_notebook, saved_voyage, shown, with_risings }
+import ../sailor {
+  at_sea, embark, near_kavu, path_button, saved_notebook, saved_voyage, shown, watch_at_once,
+  with_risings,
+}
 
 with test_tabs
 
@@ -30,13 +33,6 @@ fn watch_through(tab: BrowserTab, leg: Int) -> Text {
 
   expect tab.texts(path_button(leg)) == ["Watch this path rise"]
   cards.join(" | ")
-}
-
-// With reduced motion, each watch takes just a frame, and a click lets several pass.
-fn watch_at_once(tab: BrowserTab, leg: Int) {
-  tab.set_reduced_motion(true)
-  tab.click(path_button(leg))
-  expect becomes_true(4s, () => not tab.is_visible("Watching the sky"))
 }
 
 test "on a first visit, one tap learns the path to Kavu, and leaves the boat as it was" {
@@ -210,7 +206,7 @@ test "the button is off where there's no star to wait for, and during a landfall
   tab = embark(voyage: at_sea(60.0, 0.0, 20.0, 90.0))
   expect not tab.is_disabled(path_button(1)) and tab.is_disabled(path_button(2))
   expect shown(tab, ".watch-path p") == "No star that you'd wait for rises in these waters."
-  sailor.move_boat(tab, at_sea(2.0, 24.0, 20.0, 90.0))
+  sailor.move_boat(tab, near_kavu())
   tab.click("Hoist sail")
   expect becomes_true(5s, () => tab.is_visible("Rounding the reef"))
   expect tab.is_disabled(path_button(1)) and shown(tab, ".watch-path p") == ""

@@ -1,7 +1,7 @@
 import json
-import test_tabs { becomes_true, css, wait }
+import test_tabs { css, wait }
 import ../rules/notebook { Notebook }
-import ../sailor { at_sea, embark, keep_as, shown, sketch, tap_sky, tap_star, well_used_notebook }
+import ../sailor { embark, far_from_land, keep_as, shown, sketch, tap_star, well_used_notebook }
 
 with test_tabs
 
@@ -83,7 +83,7 @@ test "a rename reaches a sketch's warning, and the question about forgetting" {
 
 test "the voyage waits while she's asked about forgetting, and goes on after either answer" {
   set_time_limit(3m)
-  tab = embark(book: well_used_notebook(), voyage: at_sea(-50.0, 0.0, 30.0, 90.0))
+  tab = embark(book: well_used_notebook(), voyage: far_from_land())
   tab.click("Constellations")
   tab.click("Hoist sail")
   tab.click("Hurry")

@@ -1,5 +1,7 @@
 // These read the canvas itself.
-import test_tabs { BrowserTab, css, wait }
+import test_tabs { wait }
+import ../navigator { Pixel, on_canvas }
+import ../paint/easel { light }
 import ../rules/camera { Gaze }
 import ../rules/constellations { Constellation, Line }
 import ../rules/notebook { Note, Notebook }
@@ -8,21 +10,13 @@ import ../sailor { at_sea, embark, place_of, saved_voyage, with_bearings }
 
 with test_tabs
 
-fn brightness(tab: BrowserTab, x: F64, y: F64) -> Int {
-  color = tab.color_at(css("canvas"), x, y)
-  color.r + color.g + color.b
-}
-
-// The canvas is 900 by 800, so its scale is 935, and 1 degree up in the middle is at (450, 525.9).
-fn y_of(altitude: F64) -> F64 { 525.9 - 935.0 * ((altitude - 1.0) / 2.0).to_radians().tan() }
-
 // Star 0 is over latitude 55.38, and is due north when 15 * hours + longitude is 313.1.
 test "a star is painted higher for each degree that the boat is farther north" {
   set_time_limit(3m)
   (latitude, longitude, hours) = each((0.0, 133.1, 12.0), (15.0, 223.1, 30.0))
   tab = embark(voyage: at_sea(latitude, longitude, hours, 0.0))
-  y = y_of(90.0 - 55.38 + latitude)
-  expect brightness(tab, 450.0, y) > 650 and brightness(tab, 465.0, y + 15.0) < 450
+  at = on_canvas(0.0, 90.0 - 55.38 + latitude)
+  expect light(tab, at) > 650 and light(tab, at.moved(15.0, 15.0)) < 450
 }
 
 test "the painted stars keep up with the boat as it sails" {
@@ -39,7 +33,7 @@ test "the painted stars keep up with the boat as it sails" {
   points = stars.catalog[..96].filter_map(star => place_of(tab, star.id, voyage: voyage))
   in_the_open = points.filter(at => 10.0 < at.x < 480.0 and 10.0 < at.y < 500.0)
   expect in_the_open.size >= 4
-  for at in in_the_open { expect brightness(tab, at.x, at.y) > 600 }
+  for at in in_the_open { expect light(tab, Pixel { x: at.x, y: at.y }) > 600 }
 }
 
 test "a constellation's line and a noted rising are painted" {
@@ -56,11 +50,12 @@ test "a constellation's line and a noted rising are painted" {
   tab.click("Hoist sail")
   tab.click("Lower sail")
   voyage = saved_voyage(tab)
-  expect (brightness(tab, 450.0, y_of(-1.1)) > 650) == is_known
+  expect (light(tab, on_canvas(0.0, -1.1)) > 650) == is_known
   (a, b) = (voyage.sky().direction_of(stars.star(17)), voyage.sky().direction_of(stars.star(4)))
   middle = Camera(Gaze { bearing: 123.51 }, 900.0, 800.0).project((a + b).normalize_or_zero())
     else panic("it's in view")
-  expect [-1.0, 0.0, 1.0].any(dy => brightness(tab, middle.x, middle.y + dy) > 280) == is_known
+  at = Pixel { x: middle.x, y: middle.y }
+  expect [-1.0, 0.0, 1.0].any(down => light(tab, at.moved(0.0, down)) > 280) == is_known
 }
 
 test "a cloud is painted on the bearing of land that's beyond the horizon" {
@@ -68,7 +63,8 @@ test "a cloud is painted on the bearing of land that's beyond the horizon" {
 
   // Oruma is 10 degrees due north, which is 30 degrees to port and 250 pixels left of the middle.
   tab = embark(voyage: at_sea(12.0, 0.0, 12.0, 30.0))
-  expect brightness(tab, 203.0, y_of(2.5)) > brightness(tab, 330.0, y_of(2.5)) + 50
+  ahead = on_canvas(0.0, 2.5)
+  expect light(tab, ahead.moved(-247.0, 0.0)) > light(tab, ahead.moved(-120.0, 0.0)) + 50
 }
 
 test "terns are painted on their way to the land, and only within their range of it" {
@@ -79,13 +75,15 @@ test "terns are painted on their way to the land, and only within their range of
   tab = embark(voyage: at_sea(22.0, longitude, 12.0, 291.5))
   tab.set_reduced_motion(true)
   wait(1s)
-  expect [-1.0, 0.0].any(dy => brightness(tab, 450.0, y_of(6.18) + dy) > 450) == (longitude == 7.0)
+  tern = on_canvas(0.0, 6.18)
+  expect [-1.0, 0.0].any(down => light(tab, tern.moved(0.0, down)) > 450) == (longitude == 7.0)
 }
 
 test "home is painted dark against the sunset" {
   set_time_limit(3m)
   tab = embark()
-  expect brightness(tab, 400.0, y_of(5.0)) < 100 and brightness(tab, 220.0, y_of(5.0)) > 200
+  ahead = on_canvas(0.0, 5.0)
+  expect light(tab, ahead.moved(-50.0, 0.0)) < 100 and light(tab, ahead.moved(-230.0, 0.0)) > 200
 }
 
 test "an island is painted on its own bearing" {
@@ -93,5 +91,6 @@ test "an island is painted on its own bearing" {
 
   // It's noon. Oruma is 2 degrees due north, which is 30 degrees to port.
   tab = embark(voyage: at_sea(20.0, 0.0, 1.0, 30.0))
-  expect brightness(tab, 203.0, y_of(1.0)) < 150 and brightness(tab, 697.0, y_of(1.0)) > 350
+  ahead = on_canvas(0.0, 1.0)
+  expect light(tab, ahead.moved(-247.0, 0.0)) < 150 and light(tab, ahead.moved(247.0, 0.0)) > 350
 }

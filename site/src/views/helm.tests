@@ -2,7 +2,7 @@ import test_tabs { becomes_true, css, wait }
 import ../navigator { Fix }
 import ../rules/constellations { Constellation, Line }
 import ../sailor {
-  at_sea, embark, keep_as, knowing_ember, move_boat, saved_voyage, shown, sketch, tap_sky, tap_star,
+  at_sea, embark, far_from_land, keep_as, knowing_ember, move_boat, saved_voyage, shown,
   with_risings,
 }
 
@@ -150,7 +150,7 @@ test "the helm follows a constellation's new name, and loses its star once it's 
 // Unhurried, 6.5 seconds are 1.95 hours. Hurried, a second is 1.2.
 test "the swell takes the bow from her course, and both are saved" {
   set_time_limit(5m)
-  tab = embark(voyage: at_sea(-50.0, 0.0, 30.0, 90.0))
+  tab = embark(voyage: far_from_land())
   tab.click("Hoist sail")
   expect shown(tab, "#heading") == "Bearings lost"
     and shown(tab, "#steering") == "Nothing to steer by"

@@ -1,5 +1,5 @@
 import test_tabs { css }
-import ../sailor { at_sea, embark, move_boat, path_button, shown, sketch, with_risings }
+import ../sailor { embark, far_from_land, move_boat, path_button, shown, sketch, with_risings }
 
 with test_tabs
 
@@ -7,7 +7,7 @@ test "the coach explains the swell even while she's drawing, until the sail is d
   set_time_limit(3m)
   tab = embark()
   sketch(tab, [21, 26])
-  move_boat(tab, at_sea(-50.0, 0.0, 30.0, 90.0))
+  move_boat(tab, far_from_land())
   expect shown(tab, ".coach") == ""
   tab.click("Hoist sail")
   expect shown(tab, ".coach").starts_with("With nothing to steer by, the swell pushes your bow")

@@ -1,5 +1,5 @@
-import test_tabs { becomes_true, css, wait }
-import ../sailor { at_sea, embark, keep_as, shown, sketch, tap_sky, tap_star }
+import test_tabs { css }
+import ../sailor { embark, erase_everything, keep_as, shown, sketch, tap_sky, tap_star }
 
 with test_tabs
 
@@ -85,7 +85,7 @@ test "a sketch with no lines goes without a question, and any sketch goes with t
   tab.click("Cancel")
   expect shown(tab, "#lines") == "" and tab.count(css("dialog")) == 0
   sketch(tab, [21, 26])
-  for order in ["Help", "Start over", "Erase them"] { tab.click(order) }
+  erase_everything(tab)
   tab.reload()
   expect shown(tab, "#lines") == ""
 }

@@ -3,8 +3,7 @@ import test_tabs { BrowserTab, becomes_true, css, wait }
 import ../rules/stars { StarId }
 import ../rules/voyage { Voyage }
 import ../sailor {
-  at_sea, embark, keep_as, saved_voyage, shown, sketch, tap_sky, tap_star, with_bearings,
-  with_risings,
+  at_sea, embark, keep_as, saved_voyage, shown, tap_sky, tap_star, with_bearings, with_risings,
 }
 
 with test_tabs
