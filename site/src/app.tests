@@ -1,8 +1,7 @@
 import json
 import test_tabs { becomes_true, css, wait }
-import ./paint/easel { rising_place }
 import ./rules/islands { Island }
-import ./rules/notebook { Note, Notebook, Passage }
+import ./rules/notebook { Notebook }
 import ./sailor {
   at_sea, embark, far_from_land, keep_as, near_kavu, saved_voyage, shown, sketch,
   well_used_notebook, with_bearings,
@@ -148,18 +147,6 @@ test "the voyage waits for the help, and starting over erases everything" {
   expect tab.is_visible("the brilliant white star")
 }
 
-test "the helm fits a phone, and a star's card takes the notebook's place" {
-  set_time_limit(3m)
-  tab = embark()
-  tab.resize(360, 740)
-  tab.click("the brilliant white star")
-  hoist = tab.bounding_box("Hoist sail")
-  expect hoist.x + hoist.width <= 360.0 and not hoist.overlaps(tab.bounding_box(css(".sky-card")))
-  expect not tab.is_visible("Directions")
-  tab.click("Close")
-  expect tab.is_visible("Directions") and tab.bounding_box(css("[role=tablist]")).height > 24.0
-}
-
 test "a reload in the middle of a landfall still earns the page" {
   set_time_limit(3m)
   tab = embark(voyage: near_kavu())
@@ -269,45 +256,4 @@ test "a tab that's at rest doesn't stop another's sailing when it's hidden" {
   wait(2500ms)
   second.hide()
   expect first.is_visible("Under sail") and shown(first, "#sailed") == "1 hour sailed"
-}
-
-test "on a small phone, a star's card doesn't cover the star as it rises" {
-  set_time_limit(3m)
-  tab = embark()
-  tab.resize(360, 640)
-  tab.set_reduced_motion(true)
-  tab.click("the brilliant white star")
-  tab.click("Watch it rise")
-  wait(500ms)
-  expect shown(tab, "#standing") == "Rising in the southeast"
-  expect rising_place(tab).y + 3.0 < tab.bounding_box(css(".sky-card")).y
-}
-
-// Ember's card has both notes, and a name that takes two lines on the narrowest of these. Notes
-// from the sea are the longest.
-test "on any phone, a full card leaves clear the place where its star rises" {
-  set_time_limit(3m)
-  var known = well_used_notebook()
-  known.add_note(Note { star: 24, passage: :highest, degrees: -20.0, whereabouts: :at(:oruma) })
-  if each("at anchor", "at sea") == "at sea" {
-    for (passage, degrees) in [(Passage.rising, 112.0), (:highest, -20.0)] {
-      known.add_note(Note {
-        star: 24,
-        passage,
-        degrees,
-        whereabouts: :out_of(:skerrin),
-        hours_sailed: 120.0,
-      })
-    }
-  }
-
-  known.constellations.rename("the Heron", "the Heron Who Waits for the Tide")
-  tab = embark(book: known)
-  tab.click("Ember of the Heron Who Waits for the Tide")
-  for (width, height) in [(320, 568), (375, 553), (390, 664), (412, 780), (667, 375), (844, 390)] {
-    tab.resize(width, height)
-    card = tab.bounding_box(css(".sky-card"))
-    is_clear = rising_place(tab).y + 3.0 < card.y or F64(width) / 2.0 < card.x
-    expect (width, height, is_clear) == (width, height, true)
-  }
 }

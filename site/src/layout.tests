@@ -3,7 +3,7 @@ import random
 import test_tabs { BoundingBox, BrowserTab, becomes_true, css, wait }
 import ./navigator { Pixel }
 import ./paint/easel { rising_place }
-import ./rules/notebook { Note, Notebook, Passage, Whereabouts }
+import ./rules/notebook { Note, Notebook, Passage }
 import ./sailor {
   at_sea, embark, lies_inside, path_button, saved_notebook, saved_voyage, shown, well_used_notebook,
   put_sketch, with_bearings,
@@ -60,15 +60,22 @@ test "on a touch screen, the whole helm is in the view of the sea, and a tap hoi
   expect helm_fault(tab, true) == none and tab.is_visible("Lower sail")
 }
 
+// Ember's card has these notes, and a name that takes two lines on the narrowest phone.
+fn with_full_card(notes: [Note]) -> Notebook {
+  var known = well_used_notebook()
+  known.constellations.rename("the Heron", "the Heron Who Waits for the Tide")
+  for note in notes { known.add_note(note) }
+  known
+}
+
+// Notes from the sea are the longest.
+fn sea_note(passage: Passage, degrees: F64) -> Note {
+  Note { star: 24, passage, degrees, whereabouts: :out_of(:skerrin), hours_sailed: 120.0 }
+}
+
 // She's at sea with land in sight, and the helm, the coach and Ember's card have much to say.
 fn wordy_tab(is_touch: Bool) -> BrowserTab {
-  var known = with_bearings(known: well_used_notebook())
-  for passage in Passage.all {
-    whereabouts = Whereabouts.out_of(:skerrin)
-    known.add_note(Note { star: 24, passage, degrees: 112.0, whereabouts, hours_sailed: 120.0 })
-  }
-
-  known.constellations.rename("the Heron", "the Heron Who Waits for the Tide")
+  known = with_bearings(known: with_full_card(Passage.all.map(passage => sea_note(passage, 112.0))))
   embark(book: known, voyage: at_sea(2.0, 20.0, 20.0, 88.0), is_touch: is_touch)
 }
 
@@ -188,6 +195,35 @@ test "in any window, and whatever else is open, a rising is clear and the card's
     for window in windows() {
       tab.resize(window.0, window.1)
       expect (state, window, watch_fault(tab)) == (state, window, none)
+    }
+  }
+}
+
+const phones = [
+  (320, 568), (360, 640), (360, 740), (375, 553), (390, 664), (412, 780), (667, 375), (844, 390),
+]
+
+test "at anchor on any phone, a bare card or a full one leaves the helm and the rising clear" {
+  set_time_limit(5m)
+  ember = "Ember of the Heron Who Waits for the Tide"
+  peak = Note { star: 24, passage: :highest, degrees: -20.0, whereabouts: :at(:oruma) }
+  from_the_sea = [sea_note(:rising, 112.0), sea_note(:highest, -20.0)]
+  (known, star, standing): (Notebook?, Str, Str) = each(
+    (none, "the brilliant white star", "Rising in the southeast"),
+    (with_full_card([peak]), ember, "Rising in the east"),
+    (with_full_card([peak] + from_the_sea), ember, "Rising in the east"),
+  )
+
+  tab = embark(book: known)
+  tab.set_reduced_motion(true)
+  for order in [star, "Watch it rise"] {
+    tab.resize(360, 640)
+    tab.click(order)
+    wait(500ms)
+    if order != star { expect shown(tab, "#standing") == standing }
+    for window in phones {
+      tab.resize(window.0, window.1)
+      expect (window, helm_fault(tab, false), watch_fault(tab)) == (window, none, none)
     }
   }
 }

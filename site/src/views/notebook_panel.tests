@@ -35,11 +35,12 @@ test "on a phone, Read its directions shows the new page from its top" {
 
 test "on a phone, one press shows the notebook in place of a star's card" {
   set_time_limit(3m)
-  tab = embark(window: (360, 640))
+  (window, button) = each(((360, 640), "Show the notebook"), ((360, 740), "Close"))
+  tab = embark(window: window)
   tab.click("the brilliant white star")
   expect not tab.is_visible("Directions")
-  tab.click("Show the notebook")
-  expect tab.is_visible("Directions")
+  tab.click(button)
+  expect tab.is_visible("Directions") and tab.bounding_box(css("[role=tablist]")).height > 24.0
 }
 
 // The run notes star 4, and then waits for star 18.
