@@ -137,6 +137,15 @@ pub fn well_used_notebook() -> Notebook {
   known
 }
 
+// Every part has something in it, and there's a note of each kind.
+pub fn full_notebook() -> Notebook {
+  var known = Notebook { ..well_used_notebook(), found: [:oruma, :tessil] }
+  known.name_star(21, "Knot")
+  older = Note { star: 24, passage: :highest, degrees: -13.2, whereabouts: :out_of(:oruma) }
+  known.notes += [older, Note { ..older, passage: :rising, degrees: 88.2, hours_sailed: 3.0 }]
+  known
+}
+
 // Each of these stars was seen to rise at Oruma. Its bearing there is no use anywhere else.
 pub fn with_risings(ids: [StarId]) -> Notebook {
   Notebook {

@@ -1,4 +1,4 @@
-import test_tabs { BrowserTab, wait }
+import test_tabs { BrowserTab, css, wait }
 import ../sailor { embark, shown }
 
 with test_tabs
@@ -29,4 +29,19 @@ test "a star's name turns only her eyes, and W brings the bow after them" {
   expect shown(tab, "#heading") == "Bow west (270°)"
   tab.press("w")
   expect shown(tab, "#heading") == "Bow southeast (127°)"
+}
+
+test "the keyboard sails the boat and picks a star, but not while a name is being typed" {
+  set_time_limit(3m)
+  tab = embark()
+  tab.press("d")
+  tab.press_in(css("canvas"), "enter")
+  tab.click("Name this star")
+  for key in ["s", "a", "w"] { tab.press_in("Star's name", key) }
+  expect shown(tab, "#heading") == "Bow west (275°)" and tab.is_visible("At anchor off Oruma")
+  tab.press("escape")
+  expect tab.is_visible("Name this star")
+  tab.press("escape")
+  tab.press("s")
+  expect tab.is_visible("Under sail") and not tab.is_visible("Name this star")
 }

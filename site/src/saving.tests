@@ -1,11 +1,14 @@
+// What's saved, and what she's told when it isn't. The tests are of reloads and older saves, then
+// of her last anchorage's page, then of saves that can't be read, and last of full storage.
 import json
 import random
-import test_tabs { BrowserTab, css, wait }
-import ../rules/notebook { Notebook }
-import ../rules/voyage { Voyage }
-import ../sailor {
-  embark, erase_everything, keep_as, saved_notebook, saved_voyage, shown, stocked_tab,
-  watch_at_once, well_used_notebook,
+import test_tabs { BrowserTab, becomes_true, css, wait }
+import ./rules/notebook { Notebook }
+import ./rules/voyage { Voyage }
+import ./sailor {
+  anchor_off_kavu, at_sea, embark, erase_everything, far_from_land, full_notebook, keep_as,
+  near_kavu, saved_notebook, saved_voyage, shown, stocked_tab, watch_at_once, well_used_notebook,
+  with_bearings,
 }
 
 with test_tabs
@@ -21,6 +24,142 @@ fn messages(tab: BrowserTab) -> List<Text> {
     .filter(message => screen.contains(message))
     .map(it => "{it}")
 }
+
+// Reloads, and what older versions saved.
+
+test "a reload finds the boat where it was, with its sail down" {
+  set_time_limit(3m)
+  tab = embark(book: with_bearings(), voyage: far_from_land())
+  tab.click("Hoist sail")
+  tab.click("Hurry")
+  wait(3s)
+  expect shown(tab, "#sailed") == "4 hours sailed"
+  tab.reload()
+  expect tab.is_visible("Resting at sea") and shown(tab, "#sailed") == "4 hours sailed"
+
+  // She had nothing to steer by for those 3.6 hours.
+  expect shown(tab, "#heading") == "Bow east-southeast (119°)" and shown(tab, "#date") == "Night"
+}
+
+test "a reload in the middle of a landfall still earns the page" {
+  set_time_limit(3m)
+  tab = embark(voyage: near_kavu())
+  tab.click("Hoist sail")
+  expect becomes_true(5s, () => tab.is_visible("Rounding the reef"))
+  tab.reload()
+  expect shown(tab, ".island-page h2") == "Oruma" and tab.is_disabled("Hoist sail")
+  expect becomes_true(8s, () => tab.is_visible("You have found Kavu"))
+  expect shown(tab, ".island-page h2") == "Kavu"
+}
+
+test "a notebook and a voyage from before notes gave their hours open with all that they had" {
+  set_time_limit(3m)
+  tab = embark()
+  older_notebook = """
+    \{"constellations":\{"all":[\{"name":"the Heron","lines":[\{"from":4,"to":24}]}]},
+    "given_names":[[24,"Ember"]],"found":["oruma","kavu"],"notes":[
+    \{"star":4,"passage":"rising","degrees":126.5,"whereabouts":\{"at":"oruma"}},
+    \{"star":24,"passage":"rising","degrees":88.1,"whereabouts":\{"out_of":"kavu"}}]}
+    """
+  older_voyage = """
+    \{"place":\{"latitude":-50,"longitude":0},"hours":30,"heading":95,"port":"kavu",
+    "activity":"sailing","hours_sailed":7.2,"is_clear":true}
+    """
+  tab.store(:local, "notebook", older_notebook)
+  tab.store(:local, "voyage", older_voyage)
+  tab.reload()
+  expect shown(tab, ".situation p") == "Afternoon · Bow east (95°) · 7 hours sailed"
+  expect shown(tab, ".islands button") == "Oruma | Kavu" and shown(tab, ".toast") == ""
+  tab.click("Star notes")
+  expect shown(tab, ".rising-notes button") == "Ember of the Heron | the first star of the Heron"
+  expect shown(tab, ".rising-notes span")
+    == "Rose east (88°) at sea out of Kavu. | Rose southeast (127°) at Oruma."
+}
+
+test "a voyage from before the swell takes its bow as her course, and keeps her notebook whole" {
+  set_time_limit(3m)
+  tab = embark(book: full_notebook())
+  older_voyage = """
+    \{"place":\{"latitude":-50,"longitude":0},"hours":30,"heading":95,"port":"tessil",
+    "activity":"resting","hours_sailed":7.2,"is_clear":true,"earlier_port":"oruma"}
+    """
+  tab.store(:local, "voyage", older_voyage)
+  tab.reload()
+  tab.click("Hoist sail")
+  opened = saved_voyage(tab)
+  expect (opened.course, opened.heading(), opened.hours_sailed) == (95.0, 95.0, 7.2)
+  expect (opened.place.latitude, opened.place.longitude, opened.port) == (-50.0, 0.0, :tessil)
+  expect saved_notebook(tab) == full_notebook() and shown(tab, ".toast") == ""
+}
+
+// Her last anchorage's page.
+
+test "a landfall that couldn't be saved still has its page, until she starts over" {
+  set_time_limit(3m)
+  tab = embark(voyage: near_kavu())
+  tab.set_storage_full(true)
+  anchor_off_kavu(tab)
+  tab.set_storage_full(false)
+  tab.click("Turn to port")
+  tab.reload()
+  expect tab.is_visible("At anchor off Kavu") and shown(tab, "#found") == "2 of 12 islands"
+  expect shown(tab, ".island-page h2") == "Kavu"
+  second = embark()
+  erase_everything(tab)
+  for open in [tab, second] { expect shown(open, "#found") == "1 of 12 islands" }
+  for open in [tab, second] {
+    open.reload()
+    expect shown(open, "#found") == "1 of 12 islands"
+  }
+}
+
+// Sails from Kavu to the reef of Ilune, which is at latitude 13 and longitude 62, or back to
+// Kavu's.
+fn mooring_from_kavu(latitude: F64, longitude: F64) -> Voyage {
+  var voyage = at_sea(latitude, longitude - 3.0, 20.0, 90.0, port: :kavu)
+  voyage.hoist_sail()
+  while voyage.activity != :mooring { _ = voyage.advance(0.1, []) }
+  voyage
+}
+
+test "wherever she has got to, her last anchorage has its page, and a landfall under way has none" {
+  set_time_limit(5m)
+  (voyage, later) = each(
+    (Voyage(port: :kavu), "Oruma | Kavu"),
+    (far_from_land(port: :kavu), "Oruma | Kavu"),
+    (mooring_from_kavu(2.0, 27.0), "Oruma | Kavu"),
+    (mooring_from_kavu(13.0, 62.0), "Oruma | Kavu | Ilune"),
+  )
+
+  tab = embark()
+  tab.set_storage_full(each(false, true))
+  tab.store(:local, "voyage", json.encode(voyage))
+  if each("hears of it", "reloads") == "reloads" { tab.reload() }
+  expect shown(tab, ".islands button") == "Oruma | Kavu"
+  expect becomes_true(8s, () => not tab.is_visible("Rounding the reef"))
+  expect shown(tab, ".islands button") == later
+}
+
+test "what couldn't be saved is saved with the next order, and another tab then starts over" {
+  set_time_limit(3m)
+  (first, second) = (embark(voyage: near_kavu()), embark())
+  second.hide()
+  first.set_storage_full(true)
+  anchor_off_kavu(first)
+  first.click(css(".return button"))
+  first.click("Name this star")
+  keep_as(first, "Ember")
+  first.set_storage_full(false)
+  first.click("Turn to port")
+  second.show()
+  expect shown(second, "#found") == "2 of 12 islands" and second.is_visible("Ember")
+  erase_everything(second)
+  for tab in [first, second] {
+    expect shown(tab, "#found") == "1 of 12 islands" and not tab.is_visible("Ember")
+  }
+}
+
+// Saves that can't be read.
 
 // She was at anchor off Kavu with a well-used notebook, until one of them was damaged.
 fn damaged(key: Str, text: Str = "torn") -> BrowserTab {
@@ -160,6 +299,22 @@ test "a page that she has been shown stays, even if the voyage that earned it is
   expect messages(tab) == [notebook_lost, voyage_lost] and tab.is_visible("At anchor off Oruma")
   expect shown(tab, ".islands button") == "Oruma | Kavu"
 }
+
+test "damaged saves and random steps don't break the page" {
+  set_time_limit(3m)
+  tab = embark()
+  tab.store(
+    :local,
+    "voyage",
+    `{"place": {"latitude": 90, "longitude": 0}, "hours": 1, "port": "kavu"}`,
+  )
+  tab.store(:local, "notebook", "torn")
+  tab.reload()
+  expect tab.is_visible("At anchor off Oruma")
+  tab.run_random_steps(40)
+}
+
+// Full storage.
 
 fn rename(tab: BrowserTab, from: Str, to: Str) {
   for order in ["Constellations", "Rename {from}"] { tab.click(order) }
