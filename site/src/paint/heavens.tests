@@ -1,5 +1,6 @@
-import test_tabs { css }
-import ../navigator { Fix, Sight }
+import test_tabs { css, wait }
+import ../navigator { Fix, Pixel, Sight, on_canvas }
+import ../sailor { at_sea, embark, place_of, saved_voyage }
 import ./easel { background, hold_still, light, star_pixel, still_view }
 
 with test_tabs
@@ -62,4 +63,30 @@ test "the sea hides a star until it has risen" {
   expect light(tab, star_pixel(before, 0)) < 300
   hold_still(tab, after)
   expect light(tab, star_pixel(after, 0)) > 650
+}
+
+// Star 0 is over latitude 55.38, and is due north when 15 * hours + longitude is 313.1.
+test "a star is painted higher for each degree that the boat is farther north" {
+  set_time_limit(3m)
+  (latitude, longitude, hours) = each((0.0, 133.1, 12.0), (15.0, 223.1, 30.0))
+  tab = embark(voyage: at_sea(latitude, longitude, hours, 0.0))
+  at = on_canvas(0.0, 90.0 - 55.38 + latitude)
+  expect light(tab, at) > 650 and light(tab, at.moved(15.0, 15.0)) < 450
+}
+
+test "the painted stars keep up with the boat as it sails" {
+  set_time_limit(3m)
+  tab = embark(voyage: at_sea(-40.0, 20.0, 9.0, 20.0))
+  tab.click("Hoist sail")
+  tab.click("Hurry")
+  wait(3s)
+  tab.click("Lower sail")
+  voyage = saved_voyage(tab)
+  expect voyage.place.latitude > -33.0
+
+  // The sail and the horizon hide some of the others.
+  points = stars.catalog[..96].filter_map(star => place_of(tab, star.id, voyage: voyage))
+  in_the_open = points.filter(at => 10.0 < at.x < 480.0 and 10.0 < at.y < 500.0)
+  expect in_the_open.size >= 4
+  for at in in_the_open { expect light(tab, Pixel { x: at.x, y: at.y }) > 600 }
 }

@@ -1,14 +1,38 @@
 import json
 import test_tabs { BrowserTab, css, wait }
-import ../navigator { Fix, Pixel, Sight }
+import ../navigator { Fix, Pixel, Sight, on_canvas }
+import ../rules/camera { Camera, Gaze }
 import ../rules/constellations { Constellation, Name }
+import ../rules/notebook { Note }
 import ../sailor {
-  embark, keep_as, knowing_ember, saved_voyage, shown, tap_sky, watch_at_once, with_bearings,
-  with_risings,
+  at_sea, embark, keep_as, knowing_ember, saved_voyage, shown, tap_sky, watch_at_once,
+  with_bearings, with_risings,
 }
 import ./easel { background, hold_still, light, star_pixel, still_view, voyage_at }
 
 with test_tabs
+
+test "a constellation's line and a noted rising are painted" {
+  set_time_limit(3m)
+  var known = Notebook {}
+  is_known = each(false, true)
+  if is_known {
+    known.constellations.add(Constellation { name: "Oar", lines: [Line { from: 17, to: 4 }] })
+    known.add_note(Note { star: 4, passage: :rising, degrees: 126.5, whereabouts: :at(:oruma) })
+  }
+
+  // At the equator, star 4 rises 33.51 degrees south of east.
+  tab = embark(book: with_bearings(known: known), voyage: at_sea(0.0, 0.0, 12.0, 123.51))
+  tab.click("Hoist sail")
+  tab.click("Lower sail")
+  voyage = saved_voyage(tab)
+  expect (light(tab, on_canvas(0.0, -1.1)) > 650) == is_known
+  (a, b) = (voyage.sky().direction_of(stars.star(17)), voyage.sky().direction_of(stars.star(4)))
+  middle = Camera(Gaze { bearing: 123.51 }, 900.0, 800.0).project((a + b).normalize_or_zero())
+    else panic("it's in view")
+  at = Pixel { x: middle.x, y: middle.y }
+  expect [-1.0, 0.0, 1.0].any(down => light(tab, at.moved(0.0, down)) > 280) == is_known
+}
 
 // Star 4 passes over latitude -33.51, so it rises at acos(sin -33.51 / cos latitude).
 test "the mark for a noted rising slides along the horizon with the boat's latitude" {

@@ -1,9 +1,11 @@
-// These watch a whole path rise. Oruma's page has the leg to Tessil, and then the one to Kavu.
+// Runs as she sees them on the page. rules/runs.tests checks their timetables.
+// Oruma's page has the leg to Tessil, and then the one to Kavu.
 import test_tabs { BrowserTab, becomes_true, css, wait }
-import ../rules/notebook { Notebook }
-import ../rules/voyage { Voyage }
-import ../rules/words
-import ../sailor {
+import ./rules/notebook { Notebook }
+import ./rules/stars { StarId }
+import ./rules/voyage { Voyage }
+import ./rules/words
+import ./sailor {
   at_sea, embark, near_kavu, path_button, saved_notebook, saved_voyage, shown, watch_at_once,
   with_risings,
 }
