@@ -15,6 +15,7 @@ import ./state/orders
 import ./state/pencil
 import ./state/questions
 import ./state/room
+import ./state/saving
 import ./views/deck { Deck }
 import ./views/helm { Helm, Lookout, Situation }
 import ./views/help { Coach, Help }
@@ -42,7 +43,7 @@ claim before book.add_note(_) { Voyage.advance returned some(:seen(_)) }
 // Only these change what's saved. book.tests checks what each leaves alone in the notebook.
 claim never uses Storage.set except [
   book.add_island, book.add_note, book.name_star, book.add_constellation, book.rename, book.forget,
-  book.start_over, boat.save, losses.set_mark, losses.clear_damage, losses.settle,
+  book.start_over, boat.save, boat.start_over, losses.set_mark, saving.clear_damage, saving.settle,
   pencil.begin, pencil.tap, pencil.undo, pencil.cancel, pencil.discard, pencil.keep,
 ]
 

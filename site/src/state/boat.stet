@@ -9,28 +9,24 @@ import ../rules/runs { Run }
 import ../rules/signs
 import ../rules/stars { StarId }
 import ../rules/voyage { Activity, Event, Voyage }
-import ./losses
+import ./saving { Messages }
 
 const hurried_pace = 4.0
 const storage_key = "voyage"
 
+const messages = Messages {
+  unreadable: "Your voyage couldn't be read, so you're back at Oruma.",
+  overtaken: "Another tab saved first, so your unsaved sailing is lost.",
+}
+
 live saved = storage.slot(storage_key, Voyage(), on.outside_change: resume())
-
-live loss =
-  losses.notice(@saved, storage_key, "Your voyage couldn't be read, so you're back at Oruma.")
-
-live saver = losses.saver(
-  @saved,
-  storage_key,
-  "Another tab saved first, so your unsaved sailing is lost.",
-  on.give_way: resume(),
-)
+live keeper = saving.keeper(@saved, storage_key, messages, on.give_way: resume())
 
 pub var voyage = at_rest(@saved.value)
 pub var is_hurrying = false
 
 // How many times this tab has tried to save the voyage.
-pub var save_count = 0
+pub live save_count = @keeper.set_count
 
 // These two only shape the picture, which eases toward what the voyage says.
 pub var pose = Pose { heading: @voyage.heading(), sail: 0.0 }
@@ -58,10 +54,7 @@ task hand_over {
   if @voyage.activity is :sailing | :watching(_) { save() }
 }
 
-fn save() {
-  @saver.set(@voyage)
-  @save_count += 1
-}
+fn save() { @keeper.set(@voyage) }
 
 fn change(order: fn(edit Voyage)) {
   var next = copy @voyage
@@ -114,7 +107,6 @@ pub fn stop_watching() {
 }
 
 pub fn start_over() {
-  change(it => it = Voyage())
-  @loss.dismiss()
-  @saver.dismiss()
+  @voyage = Voyage()
+  @keeper.start_over(@voyage)
 }

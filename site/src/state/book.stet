@@ -5,8 +5,8 @@ import ../rules/islands { Island }
 import ../rules/notebook { Note, Notebook }
 import ../rules/stars { StarId }
 import ./boat
-import ./losses
 import ./questions
+import ./saving { Messages }
 
 pub table Part   | label: Str {
   directions     | "Directions"
@@ -16,16 +16,13 @@ pub table Part   | label: Str {
 
 const storage_key = "notebook"
 
+const messages = Messages {
+  unreadable: "Your notebook couldn't be read, so this is a fresh one.",
+  overtaken: "Another tab saved first, so your notebook's unsaved changes are lost.",
+}
+
 live saved = storage.slot(storage_key, Notebook {})
-
-live loss =
-  losses.notice(@saved, storage_key, "Your notebook couldn't be read, so this is a fresh one.")
-
-live saver = losses.saver(
-  @saved,
-  storage_key,
-  "Another tab saved first, so your notebook's unsaved changes are lost.",
-)
+live keeper = saving.keeper(@saved, storage_key, messages)
 
 // The voyage is saved apart from the notebook, which may not have kept up with it.
 pub live notebook = @saved.value.with_island(boat.last_anchored)
@@ -63,28 +60,28 @@ pub fn open_page(island: Island) {
   @wanted_page = island
 }
 
-pub fn add_island(island: Island) -> Bool { @saver.change(it => it.add_island(island)) }
+pub fn add_island(island: Island) -> Bool { @keeper.change(it => it.add_island(island)) }
 
-pub fn add_note(note: Note) { @saver.change(it => it.add_note(note)) }
+pub fn add_note(note: Note) { @keeper.change(it => it.add_note(note)) }
 
-pub fn name_star(star: StarId, name: Name?) { @saver.change(it => it.name_star(star, name)) }
+pub fn name_star(star: StarId, name: Name?) { @keeper.change(it => it.name_star(star, name)) }
 
-pub fn add_constellation(added: Constellation) { @saver.change(it => it.constellations.add(added)) }
+pub fn add_constellation(added: Constellation) {
+  @keeper.change(it => it.constellations.add(added))
+}
 
-pub fn rename(from: Name, to: Name) { @saver.change(it => it.constellations.rename(from, to)) }
+pub fn rename(from: Name, to: Name) { @keeper.change(it => it.constellations.rename(from, to)) }
 
 pub action forget(name: Name) {
   skip if running
 
   detail = "Its stars keep their own names and notes."
   if await questions.ask("Forget {name}?", detail, "Forget it", is_destructive: true) {
-    @saver.change(it => it.constellations.forget(name))
+    @keeper.change(it => it.constellations.forget(name))
   }
 }
 
 pub fn start_over() {
-  @saver.set(Notebook {})
-  @loss.dismiss()
-  @saver.dismiss()
+  @keeper.start_over(Notebook {})
   open_page(islands.home)
 }
