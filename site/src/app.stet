@@ -42,7 +42,7 @@ claim before book.add_note(_) { Voyage.advance returned some(:seen(_)) }
 
 // Only these change what's saved. book.tests checks what each leaves alone in the notebook.
 claim never uses Storage.set except [
-  book.add_island, book.add_note, book.name_star, book.add_constellation, book.rename, book.forget,
+  book.save_page, book.add_note, book.name_star, book.add_constellation, book.rename, book.forget,
   book.start_over, boat.save, boat.start_over, losses.set_mark, saving.clear_damage, saving.settle,
   pencil.begin, pencil.tap, pencil.undo, pencil.cancel, pencil.discard, pencil.keep,
 ]

@@ -24,23 +24,31 @@ const messages = Messages {
 live saved = storage.slot(storage_key, Notebook {})
 live keeper = saving.keeper(@saved, storage_key, messages)
 
-// The voyage is saved apart from the notebook, which may not have kept up with it.
+// The island where she last anchored always has its page. The voyage is saved apart from the
+// notebook, which may not have kept up with it, so a page that's missing is put back here.
 pub live notebook = @saved.value.with_island(boat.last_anchored)
+tested claim @notebook.found.has(boat.last_anchored)
+
 pub live compass_stars = @notebook.compass_stars()
 pub live known_stars = @notebook.known_stars()
 
-// The island where she last anchored always has its page.
-tested claim @notebook.found.has(boat.last_anchored)
-
-// Whatever the saved notebook lacks is saved as the page opens, and along with the voyage. A tab
+// What she sees but isn't yet saved is saved as the page opens, and along with the voyage. A tab
 // that only hears of the voyage saves nothing, since it may not have heard of the notebook yet.
 task keep_up {
   restart on boat.save_count
 
-  if @saved.has_failed or @saved.value.found != @notebook.found {
-    _ = add_island(boat.last_anchored)
-  }
+  @keeper.retry_failed_save()
+  if @saved.value.found != @notebook.found { _ = save_page(boat.last_anchored) }
 }
+
+// Returns whether the landfall earned a new page. `notebook` no longer supplies the page of the
+// island that she came from, so this is the last chance to save that one.
+pub fn add_landfall(came_from: Island, island: Island) -> Bool {
+  _ = save_page(came_from)
+  save_page(island)
+}
+
+fn save_page(island: Island) -> Bool { @keeper.change(it => it.add_island(island)) }
 
 // Where it's lying open.
 pub var is_open = true
@@ -59,8 +67,6 @@ pub fn open_page(island: Island) {
   @part = :directions
   @wanted_page = island
 }
-
-pub fn add_island(island: Island) -> Bool { @keeper.change(it => it.add_island(island)) }
 
 pub fn add_note(note: Note) { @keeper.change(it => it.add_note(note)) }
 

@@ -63,9 +63,7 @@ pub fn advance(seconds: F64, is_still: Bool) {
 }
 
 fn arrive(came_from: Island, island: Island) {
-  // Until now, that page may have been in the notebook only because she last anchored there.
-  _ = book.add_island(came_from)
-  is_new = book.add_island(island)
+  is_new = book.add_landfall(came_from, island)
   is_last = island == islands.home and book.notebook.has_every_island()
   @arrival = Arrival { island, is_news: is_new or is_last }
 }
