@@ -9,9 +9,10 @@ import ./rules/voyage { Voyage }
 import ./state/boat
 import ./state/book
 import ./state/eyes
+import ./state/help_sheet
 import ./state/keys
+import ./state/landfalls
 import ./state/losses
-import ./state/orders
 import ./state/pencil
 import ./state/questions
 import ./state/room
@@ -67,8 +68,8 @@ view Page() {
       </div>
     </main>
     if book.is_open { <NotebookPanel/> }
-    if orders.landfall is some(island) { <Landfall island={island}/> }
-    if orders.is_help_open { <Help/> }
+    if landfalls.announced is some(island) { <Landfall island={island}/> }
+    if help_sheet.is_open { <Help/> }
     <tooltips.Tooltips/>
     <toasts.ToastList/>
     <dialog.ConfirmDialog/>
@@ -77,7 +78,7 @@ view Page() {
 
 view Tools() {
   <div class="tools">
-    <button class="icon" aria-label="Help" data-tip="Help" on.click={orders.show_help(true)}>
+    <button class="icon" aria-label="Help" data-tip="Help" on.click={help_sheet.set_open(true)}>
       "?"
     </button>
     <button

@@ -12,8 +12,8 @@ pub type Interest = bow | land | star(StarId) | rising(StarId) | highest(StarId)
 pub var gaze = Gaze { bearing: boat.voyage.heading() }
 pub var chosen: StarId? = none
 
-// Whether she's typing a name on the chosen star's card.
-pub var is_naming = false
+// Whether the chosen star's card shows the form for its name, which may not have the focus.
+pub var is_star_form_open = false
 
 var interest: Interest? = none
 
@@ -27,12 +27,12 @@ pub fn drag(motion: Motion, camera: Camera) {
 
 // The view holds still, so that it doesn't go on trailing a star that's no longer chosen.
 pub fn choose(star: StarId?) {
-  if star != @chosen { @is_naming = false }
+  if star != @chosen { @is_star_form_open = false }
   @chosen = star
   @interest = none
 }
 
-pub fn set_naming(is_open: Bool) { @is_naming = is_open }
+pub fn set_star_form_open(is_open: Bool) { @is_star_form_open = is_open }
 
 pub fn follow(subject: Interest) { @interest = subject }
 

@@ -1,6 +1,7 @@
 // The keyboard's shortcuts.
 import widgets/shortcuts { Command }
 import ./boat
+import ./help_sheet
 import ./orders
 import ./room
 
@@ -29,6 +30,6 @@ pub fn press(event: KeyEvent) {
     :steer => orders.steer_by_eye()
     :notebook => room.toggle_notebook()
     :let_go => orders.choose(none)
-    :help => orders.show_help(true)
+    :help => help_sheet.set_open(true)
   }
 }

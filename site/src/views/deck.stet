@@ -7,8 +7,10 @@ import ../rules/camera { Camera, Point }
 import ../state/boat
 import ../state/book
 import ../state/eyes
+import ../state/frames
 import ../state/orders
 import ../state/pencil
+import ../state/wayfinding
 
 var pointers = gestures.Pointers()
 var size = (800.0, 600.0)
@@ -57,7 +59,7 @@ fn animate(canvas: HTMLCanvasElement) {
     seconds = min(now - last_frame, 500.0) / 1000.0
     last_frame = now
     is_still = Window.matches_media("(prefers-reduced-motion: reduce)")
-    orders.advance(seconds, is_still)
+    frames.advance(seconds, is_still)
     fit(canvas, pen)
     paint(Brush {
       pen,
@@ -72,11 +74,11 @@ fn paint(brush: Brush) {
   scene = Scene {
     latitude: boat.voyage.place.latitude,
     sighting: boat.sighting,
-    has_bearings: orders.has_bearings,
+    has_bearings: wayfinding.has_bearings,
     pose: boat.pose,
     drift: boat.drift,
     chosen: eyes.chosen,
-    steering_star: orders.steering_star,
+    steering_star: wayfinding.steering_star,
     figure: pencil.figure,
   }
 

@@ -7,6 +7,7 @@ import ../state/boat
 import ../state/book
 import ../state/eyes
 import ../state/orders
+import ../state/wayfinding
 
 pub view Situation() {
   <header class="situation">
@@ -15,7 +16,7 @@ pub view Situation() {
       <span id="date">{words.time_of_day(boat.sky)}</span>
       " · "
       <span id="heading">
-        if orders.has_bearings {
+        if wayfinding.has_bearings {
           "Bow {words.bearing(boat.voyage.heading())}"
         } else {
           "Bearings lost"
@@ -26,10 +27,10 @@ pub view Situation() {
       }
     </p>
     if boat.is_sailing {
-      <p id="steering" class.adrift={orders.is_adrift}>
-        {words.steering_by(orders.aid, book.notebook)}
+      <p id="steering" class.adrift={wayfinding.is_adrift}>
+        {words.steering_by(wayfinding.aid, book.notebook)}
       </p>
-    } else if orders.has_bearings {
+    } else if wayfinding.has_bearings {
       <Rising bearing={boat.voyage.heading()} side="Ahead"/>
       <Rising bearing={boat.voyage.heading() + 180.0} side="Astern"/>
     }

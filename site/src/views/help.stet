@@ -4,22 +4,24 @@ import ../rules/advice
 import ../state/boat
 import ../state/book
 import ../state/eyes
+import ../state/help_sheet
 import ../state/keys
 import ../state/orders
 import ../state/pencil
+import ../state/wayfinding
 
 pub view Coach() {
   live next = advice.next(boat.voyage, book.notebook, book.known_stars, eyes.chosen)
 
   <div aria-live="polite">
-    if @next is some(step) and (pencil.draft is none or orders.is_adrift) {
+    if @next is some(step) and (pencil.draft is none or wayfinding.is_adrift) {
       <p class="coach">{step.sentence}</p>
     }
   </div>
 }
 
 pub view Help() {
-  <dialog.Dialog class="help" aria-label="How to find land" on.close={orders.show_help(false)}>
+  <dialog.Dialog class="help" aria-label="How to find land" on.close={help_sheet.set_open(false)}>
     <h2 tabindex="-1" autofocus>"How to find land"</h2>
     <p>
       <b>"A rising star is a compass. "</b>
@@ -55,7 +57,7 @@ pub view Help() {
     <KeySheet/>
     <footer class="row">
       <button class="ghost" on.click={orders.start_over()}>"Start over"</button>
-      <button class="primary end" on.click={orders.show_help(false)}>"Back to the boat"</button>
+      <button class="primary end" on.click={help_sheet.set_open(false)}>"Back to the boat"</button>
     </footer>
   </dialog.Dialog>
 }

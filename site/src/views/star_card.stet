@@ -10,6 +10,7 @@ import ../state/book
 import ../state/eyes
 import ../state/orders
 import ../state/pencil
+import ../state/wayfinding
 import ./name_form { NameForm }
 
 pub view StarCard(id: StarId) {
@@ -30,10 +31,10 @@ pub view StarCard(id: StarId) {
         }
       }
     </ul>
-    if eyes.is_naming {
-      <Naming id={id} on.done={eyes.set_naming(false)}/>
+    if eyes.is_star_form_open {
+      <Naming id={id} on.done={eyes.set_star_form_open(false)}/>
     } else {
-      <Choices id={id} on.naming={eyes.set_naming(true)}/>
+      <Choices id={id} on.naming={eyes.set_star_form_open(true)}/>
     }
     if words.hindrance(boat.voyage, @star) is some(reason) { <p class="aside">{reason}</p> }
   </section>
@@ -51,7 +52,7 @@ view Choices(id: StarId, on.naming) {
       "Join to others"
     </button>
     <button class="small" on.click={on.naming()}>"Name this star"</button>
-    if book.notebook.has_seen_rise(id) and @rises_here and orders.has_bearings {
+    if book.notebook.has_seen_rise(id) and @rises_here and wayfinding.has_bearings {
       <button class="primary small" on.click={orders.steer_by_star(id, :ahead)}>
         "Steer for its rising"
       </button>
