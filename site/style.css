@@ -1,3 +1,12 @@
+/* A window gets just one of four layouts. It's upright if it's at least as high as it's wide.
+
+     Upright phone       upright, and up to 760 wide      The notebook is under the view.
+     Phone on its side   not upright, and up to 500 high  A card takes the view's whole height.
+     Middling            any other up to 1120 wide        A star's card is under an open notebook.
+     Wide                all the rest                     The cards float beside the notebook.
+
+   The rules below are the wide layout. The end of the file has what each of the others changes. */
+
 @import "stet/look";
 
 @palette { color: #e2b866; gray: warm }
@@ -14,10 +23,15 @@
 
 .app {
   --notebook-width: min(380px, 100% - 340px);
+  --cards-width: 19.5rem;
   --canvas-height: 100dvh;
 
-  /* A star that she watches comes up in the middle of the canvas, this far down. */
+  /* Every layout keeps clear the place where a watched star comes up. That's in the middle of the
+     canvas, this far down. The 0.66 must match `horizon_share` in src/rules/camera.stet. */
   --horizon: calc(0.66 * var(--canvas-height));
+
+  /* The star's ring reaches just under 14 pixels from it, as src/paint/marks.stet paints it. */
+  --ring-reach: 0.9rem;
   position: fixed;
   inset: 0;
   display: flex;
@@ -94,6 +108,8 @@ canvas:focus-visible + .aim {
 .situation { padding: 0.3rem 0.8rem 0.4rem; border-radius: 0.7rem; background: var(--glass) }
 .situation h2 { margin: 0; font-size: 1.5rem; font-weight: normal }
 .situation p { margin: 0; opacity: 0.85 }
+.situation :is(.rising, #steering) { color: var(--gold); font-style: italic }
+.situation #steering.adrift { color: #ffb0a6 }
 
 .lookout:has(span) {
   display: flex;
@@ -138,17 +154,24 @@ canvas:focus-visible + .aim {
   .helm button:not(.icon) { flex: auto; padding: 0 0.25rem; line-height: 1.05; white-space: normal }
 }
 
-.situation :is(.rising, #steering) { color: var(--gold); font-style: italic }
-.situation #steering.adrift { color: #ffb0a6 }
-
 .sky-cards {
+  --helm-room: 4.1rem;
+  --tools-room: 7.1rem;
+  --side-margin: 1.2rem;
   position: absolute;
-  inset: auto 1.2rem 4.1rem auto;
+  inset: auto var(--side-margin) var(--helm-room) auto;
   display: flex;
   flex-direction: column;
   gap: 0.5rem;
-  width: 19.5rem;
-  max-height: calc(100% - 11.2rem);
+  width: var(--cards-width);
+  max-height: calc(100% - var(--helm-room) - var(--tools-room));
+}
+
+/* A star's card keeps to the right of the rising, which may be 6 degrees off the middle in a run.
+   By the camera's scale, that's 0.55 * tan(6 / 2), or 0.029, of the view's width plus height. */
+.sky-cards:has(.star-card) {
+  --six-degrees: calc(3% + 3vh);
+  max-width: calc(50% - var(--six-degrees) - var(--ring-reach) - var(--side-margin));
 }
 
 .sky-card {
@@ -169,12 +192,6 @@ canvas:focus-visible + .aim {
 .sky-card:not(.star-card) { flex-shrink: 1000; min-height: 4rem }
 .sky-card > * { flex: none }
 .sky-card > .notes:has(li) { flex: 0 1 auto; min-height: 1.5em; overflow: auto }
-
-/* While a star's card is open, the words and any messages end above its rising. */
-.app:has(.star-card) {
-  .words, .toasts { max-height: calc(var(--horizon) - 2.2rem) }
-  .toasts { --toasts-inset: 0.7rem auto auto 0.7rem; overflow: auto }
-}
 
 .sky-card header { display: flex; align-items: center; justify-content: space-between }
 .sky-card :is(h3, p) { margin: 0 }
@@ -208,6 +225,13 @@ canvas:focus-visible + .aim {
 .name-form > div { display: flex; gap: 0.35rem }
 
 .toasts { --toasts-inset: auto auto 4.5rem 1rem }
+
+/* While a star's card is open, messages move to the top, and they and the words end above its ring.
+   The 1.3rem is the margin over them, and a little to spare. */
+.app:has(.star-card) {
+  .toasts { --toasts-inset: 0.7rem auto auto 0.7rem; overflow: auto }
+  .toasts, .words { max-height: calc(var(--horizon) - var(--ring-reach) - 1.3rem) }
+}
 
 .notebook {
   --rule: #8a6d3b55;
@@ -301,28 +325,62 @@ dialog::backdrop { background: #02040c55 }
 .landfall[open] { display: grid; justify-items: center }
 .landfall .skyline { width: 14rem; color: var(--gold) }
 
-/* On a phone the notebook lies under the view, and state/room.stet has it make way for a card. */
-@media (max-width: 760px) and (orientation: portrait) {
+/* Not a layout: a window that's narrow or short has smaller type and margins, whichever it gets. */
+@media (width <= 760px), (height <= 500px) {
+  :root { --font-size: 15px }
+  .overlay { padding: 0.7rem; gap: 0.4rem }
+  .tools { inset: 0.7rem 0.7rem auto auto; flex-direction: column }
+
+  /* The sky is small here, so the glass takes no more room than its words. */
+  .words { margin: -0.2rem 3rem 0 -0.4rem; gap: 0.2rem }
+  .situation { padding: 0.2rem 0.4rem }
+  .situation h2, .notebook h1 { font-size: 1.15rem }
+  .notebook h2 { font-size: 1.3rem }
+  .notebook .skyline { width: 5.5rem }
+  .sky-card { gap: 0.2rem; padding: 0.3rem 0.7rem 0.7rem }
+}
+
+/* Upright phone. src/state/room.stet knows this shape too, and hides the notebook for a card. */
+@media (width <= 760px) and (orientation: portrait) {
   .app { flex-direction: column }
   .notebook { width: auto; height: 42%; padding: 0.7rem 1rem; gap: 0.4rem; background: #e9dec4 }
 
-  /* The horizon has to stay above a full card. Zooming in lowers it by a share of the window. */
+  /* The canvas shortens to keep the horizon above a full card and the helm, which need 21rem. The
+     horizon is two thirds of the way down, so the canvas can be 1.5 times what they leave. */
   .has-card { --canvas-height: clamp(50dvh, (100dvh - 21rem) * 1.5, 100dvh) }
   .has-card canvas { height: var(--canvas-height) }
 
+  /* The cards span the view, below the rising. Her gaze is 1 degree above level, so the sea's edge
+     lies under --horizon. At the fullest zoom of 3, that's by 3 * 0.55 * tan(1 / 2), or 0.0144, of
+     the view's width plus its height. */
   .sky-cards {
-    inset: auto 0.7rem 3.8rem;
+    --helm-room: 3.8rem;
+    --zoom-drop: calc(1.45vw + 1.45vh);
+    --rising-bottom: calc(var(--horizon) + var(--zoom-drop) + var(--ring-reach));
+    inset: auto 0.7rem var(--helm-room);
     width: auto;
-    max-height: calc(100% - var(--horizon) - 4.7rem - 1.45vw - 1.45vh);
+    max-height: calc(100% - var(--rising-bottom) - var(--helm-room));
+  }
+
+  .sky-cards:has(.star-card) { max-width: none }
+}
+
+/* Phone on its side. src/state/room.stet knows this shape too. */
+@media (height <= 500px) and (orientation: landscape) {
+  .notebook { width: 40% }
+
+  /* A card needs all of this height, so the helm and the tools move over for it and its margin. */
+  .has-card .overlay { right: min(var(--cards-width) + 0.7rem, 42%) }
+
+  .has-card .sky-cards {
+    position: fixed;
+    inset: auto 0.7rem 0.7rem auto;
+    max-width: calc(42% - 0.7rem);
+    max-height: calc(100% - 2 * 0.7rem);
   }
 }
 
-/* In any other window, a star's card leaves the middle of the view clear, for 6 degrees and a ring. */
-@media (width > 760px), (orientation: landscape) {
-  .sky-cards:has(.star-card) { max-width: calc(47% - 3vh - 2.1rem) }
-}
-
-/* Beside the notebook, this view is too narrow for that, so the cards go under the notebook. */
+/* Middling. Beside the notebook, the view is too narrow for a star's card to clear the rising. */
 @media (760px < width <= 1120px) and (height > 500px),
   (width <= 760px) and (height > 500px) and (orientation: landscape) {
   .app:has(.star-card):has(.notebook) {
@@ -342,33 +400,5 @@ dialog::backdrop { background: #02040c55 }
     }
 
     .star-card { flex-grow: 1 }
-  }
-}
-
-@media (max-width: 760px), (max-height: 500px) {
-  :root { --font-size: 15px }
-  .overlay { padding: 0.7rem; gap: 0.4rem }
-  .tools { inset: 0.7rem 0.7rem auto auto; flex-direction: column }
-
-  /* The sky is small here, so the glass takes no more room than its words. */
-  .words { margin: -0.2rem 3rem 0 -0.4rem; gap: 0.2rem }
-  .situation { padding: 0.2rem 0.4rem }
-  .situation h2, .notebook h1 { font-size: 1.15rem }
-  .notebook h2 { font-size: 1.3rem }
-  .notebook .skyline { width: 5.5rem }
-  .sky-card { gap: 0.2rem; padding: 0.3rem 0.7rem 0.7rem }
-}
-
-@media (max-height: 500px) and (orientation: landscape) {
-  .notebook { width: 40% }
-
-  /* A card needs all of this height, so the helm and the tools move over for it. */
-  .has-card .overlay { right: min(20.2rem, 42%) }
-
-  .has-card .sky-cards {
-    position: fixed;
-    inset: auto 0.7rem 0.7rem auto;
-    max-width: calc(42% - 0.7rem);
-    max-height: calc(100% - 1.4rem);
   }
 }

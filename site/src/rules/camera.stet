@@ -6,6 +6,10 @@ import ./stars { StarId }
 // Just above level, the horizon is a very large circle, and never a line that needs its own case.
 pub const lowest_pitch = 1.0
 
+// How far down the screen a level gaze meets it. style.css keeps cards off a rising star, so its
+// --horizon must match this. It also works from `lowest_pitch`, the fullest zoom and the scale.
+const horizon_share = 0.66
+
 pub data Gaze { bearing: F64, pitch: F64 = lowest_pitch, zoom: F64 = 1.0 }
 
 pub fn Gaze.turned(self, right: F64, up: F64, magnify: F64 = 1.0) -> Gaze {
@@ -46,7 +50,10 @@ pub fn Camera.new(gaze: Gaze, width: F64, height: F64) -> Camera {
     width,
     height,
     scale: 0.55 * (width + height) * gaze.zoom,
-    center: Point { x: width / 2.0, y: height * (0.66 - 0.16 * min(gaze.pitch / 60.0, 1.0)) },
+    center: Point {
+      x: width / 2.0,
+      y: height * (horizon_share - 0.16 * min(gaze.pitch / 60.0, 1.0)),
+    },
     forward: toward(gaze.bearing, gaze.pitch),
     right: toward(gaze.bearing + 90.0, 0.0),
     up: toward(gaze.bearing, gaze.pitch + 90.0),

@@ -6,7 +6,7 @@ import ./eyes
 import ./orders
 import ./pencil
 
-// style.css lays out these two shapes of window.
+// These must match style.css's upright phone, and its phone on its side.
 const small_window =
   "(max-width: 760px) and (orientation: portrait), (max-height: 500px) and (orientation: landscape)"
 
