@@ -360,7 +360,8 @@ test "a tab whose save failed goes on saving after another has started over" {
   expect first.is_visible("At anchor off Oruma")
   first.reload()
   expect saved_notebook(first).constellations.all.is_empty()
-  expect saved_notebook(first).compass_stars() == [4, 18, 25, 46] and first.count(css(".seen")) == 4
+  expect saved_notebook(first).known_star_ids() == [4, 18, 25, 46]
+    and first.count(css(".seen")) == 4
 }
 
 test "with one tab, a change is saved once there's room, and nothing is said to be lost" {

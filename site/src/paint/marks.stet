@@ -102,7 +102,7 @@ pub fn paint_compass(brush: Brush, book: Notebook, latitude: Latitude) {
     }
   }
 
-  for id in book.compass_stars() {
+  for id in book.known_star_ids() {
     bearing = sky.rising_bearing(stars.star(id), latitude) else continue
     pointer = [toward(bearing, -0.3), toward(bearing - 0.6, -1.5), toward(bearing + 0.6, -1.5)]
     if is_outlined { brush.line(pointer + [pointer[0]], deep_water, 2.5) }

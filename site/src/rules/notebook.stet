@@ -79,12 +79,9 @@ pub fn Notebook.latest_note(self, star: StarId, passage: Passage) -> Note? {
   @notes.last_where(note => note.star == star and note.passage == passage)
 }
 
-pub fn Notebook.has_seen_rise(self, star: StarId) -> Bool {
-  @latest_note(star, :rising) is not none
-}
-
-// The stars whose rising she has noted, and so can steer by, from brightest to faintest.
-pub fn Notebook.compass_stars(self) -> List<StarId> {
+// A star is known once she has seen it rise, and she can then steer by it. These are just their
+// ids, from brightest to faintest.
+pub fn Notebook.known_star_ids(self) -> List<StarId> {
   claim every star: StarId {
     result.has(star) == any note in @notes { note.star == star and note.passage == :rising }
   }
@@ -97,7 +94,7 @@ pub fn Notebook.compass_stars(self) -> List<StarId> {
   ids.sorted()
 }
 
-// All that steering needs to know of a star that she has seen rise.
+// A known star's id, and the one other thing that steering needs to know of it.
 pub data KnownStar { id: StarId, is_in_constellation: Bool }
 
 pub fn Notebook.known_stars(self) -> List<KnownStar> {
@@ -110,7 +107,7 @@ pub fn Notebook.known_stars(self) -> List<KnownStar> {
     known.is_in_constellation == any each in @constellations.all { each.has(known.id) }
   }
 
-  @compass_stars()
+  @known_star_ids()
     .map(id => KnownStar { id, is_in_constellation: @constellations.holding(id) is not none })
 }
 

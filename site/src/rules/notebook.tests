@@ -27,8 +27,8 @@ test "a note replaces only one of the same star that reads the same" {
   (nearly, again) = (Note { ..first, degrees: 66.0 }, Note { ..first, degrees: 67.4 })
   for note in [first, elsewhere, overhead, neighbor, nearly, again] { book.add_note(note) }
   expect book.notes == [elsewhere, overhead, neighbor, nearly, again]
-  expect book.compass_stars() == [17, 18]
-  expect book.has_seen_rise(17) and not book.has_seen_rise(4)
+  expect book.known_star_ids() == [17, 18]
+  expect book.known_stars().map(known => known.id) == [17, 18]
 }
 
 test "each bright star has a short description that no other star has, and that gives its color" {

@@ -13,6 +13,11 @@ import ./steering
 pub const boat_speed = 2.5
 const current_speed = 0.3
 
+// How fast the voyage's hours go by in the player's seconds. A watch sets its own pace.
+const resting_seconds_an_hour = 90.0
+const sailing_hours_a_second = 0.3
+const mooring_hours_a_second = 0.4
+
 // With nothing to steer by, the bow swings this many degrees an hour, as far as the widest swing.
 const swing_rate = 8.0
 const widest_swing = 40.0
@@ -190,7 +195,8 @@ pub fn Voyage.advance(edit self, seconds: F64, known: [KnownStar]) -> Event? {
     or identical(@swing, old @swing)
     or (old @activity == :sailing and steering.aid(self, known) is none)
 
-  // After any sailing, the bow is on her course if she has something to steer by.
+  // After any sailing, the bow is on her course if she has something to steer by. The 0.3 is this
+  // claim's own copy of the pace, so that a slip there can't empty it.
   claim if old @activity == :sailing
       and seconds * 0.3 > 0.0
       and steering.aid(self, known) is not none {
@@ -251,9 +257,9 @@ pub fn Voyage.advance(edit self, seconds: F64, known: [KnownStar]) -> Event? {
   }
 
   match @activity {
-    :resting => @hours += seconds / 90.0
-    :sailing => @sail(seconds * 0.3, known)
-    :mooring => return @moor(seconds * 0.4)
+    :resting => @hours += seconds / resting_seconds_an_hour
+    :sailing => @sail(seconds * sailing_hours_a_second, known)
+    :mooring => return @moor(seconds * mooring_hours_a_second)
     :watching(watch) => return @keep_watch(watch, seconds)
   }
 

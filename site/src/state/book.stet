@@ -29,7 +29,7 @@ live keeper = saving.keeper(@saved, storage_key, messages)
 pub live notebook = @saved.value.with_island(boat.last_anchored)
 tested claim @notebook.found.has(boat.last_anchored)
 
-pub live compass_stars = @notebook.compass_stars()
+pub live known_star_ids = @notebook.known_star_ids()
 pub live known_stars = @notebook.known_stars()
 
 // What she sees but isn't yet saved is saved as the page opens, and along with the voyage. A tab

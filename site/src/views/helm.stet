@@ -44,7 +44,7 @@ pub view Situation() {
 
 // Names the brightest star that she knows to rise on this bearing.
 view Rising(bearing: F64, side: Str) {
-  live guide = book.compass_stars.first_where(
+  live guide = book.known_star_ids.first_where(
     id => directions.rises_near(stars.star(id), boat.voyage.place.latitude, bearing)
   )
 

@@ -86,7 +86,7 @@ view Directions(leg: Leg) {
 }
 
 view WatchPath(leg: Leg) {
-  live fresh_run = Run(leg, book.compass_stars)
+  live fresh_run = Run(leg, book.known_star_ids)
   live has_star = @fresh_run.next_star(boat.voyage) is not none
   live is_waiting = boat.voyage.run() is some(run) and run.from == leg.from and run.to == leg.to
 
@@ -105,7 +105,7 @@ view WatchPath(leg: Leg) {
 }
 
 view PathStar(id: StarId) {
-  live is_seen = book.compass_stars.has(id)
+  live is_seen = book.known_star_ids.has(id)
 
   <span class="path-star" class.seen={@is_seen}>
     <StarLink id={id}/>

@@ -52,7 +52,7 @@ view Choices(id: StarId, on.naming) {
       "Join to others"
     </button>
     <button class="small" on.click={on.naming()}>"Name this star"</button>
-    if book.notebook.has_seen_rise(id) and @rises_here and wayfinding.has_bearings {
+    if book.known_star_ids.has(id) and @rises_here and wayfinding.has_bearings {
       <button class="primary small" on.click={orders.steer_by_star(id, :ahead)}>
         "Steer for its rising"
       </button>
