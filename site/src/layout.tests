@@ -3,7 +3,7 @@ import random
 import test_tabs { BoundingBox, BrowserTab, becomes_true, css, wait }
 import ./navigator { Pixel }
 import ./paint/easel { rising_place }
-import ./rules/notebook { Note, Notebook, Passage }
+import ./rules/notebook { Note, Notebook, StarMoment }
 import ./sailor {
   at_sea, embark, lies_inside, path_button, saved_notebook, saved_voyage, shown, well_used_notebook,
   put_sketch, with_bearings,
@@ -69,13 +69,14 @@ fn with_full_card(notes: [Note]) -> Notebook {
 }
 
 // Notes from the sea are the longest.
-fn sea_note(passage: Passage, degrees: F64) -> Note {
-  Note { star: 24, passage, degrees, whereabouts: :out_of(:skerrin), hours_sailed: 120.0 }
+fn sea_note(moment: StarMoment, degrees: F64) -> Note {
+  Note { star: 24, moment, degrees, whereabouts: :out_of(:skerrin), hours_sailed: 120.0 }
 }
 
 // She's at sea with land in sight, and the helm, the coach and Ember's card have much to say.
 fn wordy_tab(is_touch: Bool) -> BrowserTab {
-  known = with_bearings(known: with_full_card(Passage.all.map(passage => sea_note(passage, 112.0))))
+  known =
+    with_bearings(known: with_full_card(StarMoment.all.map(moment => sea_note(moment, 112.0))))
   embark(book: known, voyage: at_sea(2.0, 20.0, 20.0, 88.0), is_touch: is_touch)
 }
 
@@ -206,7 +207,7 @@ const phones = [
 test "at anchor on any phone, a bare card or a full one leaves the helm and the rising clear" {
   set_time_limit(5m)
   ember = "Ember of the Heron Who Waits for the Tide"
-  peak = Note { star: 24, passage: :highest, degrees: -20.0, whereabouts: :at(:oruma) }
+  peak = Note { star: 24, moment: :highest, degrees: -20.0, whereabouts: :at(:oruma) }
   from_the_sea = [sea_note(:rising, 112.0), sea_note(:highest, -20.0)]
   (known, star, standing): (Notebook?, Str, Str) = each(
     (none, "the brilliant white star", "Rising in the southeast"),

@@ -131,7 +131,7 @@ pub fn well_used_notebook() -> Notebook {
   known.constellations.add(Constellation { name: "the Net", lines: [Line { from: 21, to: 26 }] })
   known.name_star(24, "Ember")
   for (star, degrees) in [(4, 126.5), (21, 59.6), (24, 88.1)] {
-    known.add_note(Note { star, passage: :rising, degrees, whereabouts: :at(:oruma) })
+    known.add_note(Note { star, moment: :rising, degrees, whereabouts: :at(:oruma) })
   }
 
   known
@@ -141,8 +141,8 @@ pub fn well_used_notebook() -> Notebook {
 pub fn full_notebook() -> Notebook {
   var known = Notebook { ..well_used_notebook(), found: [:oruma, :tessil] }
   known.name_star(21, "Knot")
-  older = Note { star: 24, passage: :highest, degrees: -13.2, whereabouts: :out_of(:oruma) }
-  known.notes += [older, Note { ..older, passage: :rising, degrees: 88.2, hours_sailed: 3.0 }]
+  older = Note { star: 24, moment: :highest, degrees: -13.2, whereabouts: :out_of(:oruma) }
+  known.notes += [older, Note { ..older, moment: :rising, degrees: 88.2, hours_sailed: 3.0 }]
   known
 }
 
@@ -151,7 +151,7 @@ pub fn with_risings(ids: [StarId]) -> Notebook {
   Notebook {
     notes: ids.map(star => {
       degrees = sky.rising_bearing(stars.star(star), 22.0) else panic("it rises at Oruma")
-      Note { star, passage: :rising, degrees, whereabouts: :at(:oruma) }
+      Note { star, moment: :rising, degrees, whereabouts: :at(:oruma) }
     }),
   }
 }

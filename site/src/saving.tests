@@ -92,6 +92,19 @@ test "a voyage from before the swell takes its bow as her course, and keeps her 
   expect saved_notebook(tab) == full_notebook() and shown(tab, ".toast") == ""
 }
 
+test "a voyage that an older version saved in a run opens with the boat at rest" {
+  set_time_limit(3m)
+  tab = embark()
+  older_voyage = """
+    \{"place":\{"latitude":-50,"longitude":0},"hours":30,"heading":95,"port":"oruma",
+    "activity":\{"watching":\{"star":4,"passage":"rising","until":31,
+    "run":\{"from":"oruma","to":"kavu","guide":4,"unseen":[4,18,25,46]}}}}
+    """
+  tab.store(:local, "voyage", older_voyage)
+  tab.reload()
+  expect tab.is_visible("Resting at sea") and messages(tab).is_empty()
+}
+
 // Her last anchorage's page.
 
 test "a landfall that couldn't be saved still has its page, until she starts over" {

@@ -18,7 +18,7 @@ test "a constellation's line and a noted rising are painted" {
   is_known = each(false, true)
   if is_known {
     known.constellations.add(Constellation { name: "Oar", lines: [Line { from: 17, to: 4 }] })
-    known.add_note(Note { star: 4, passage: :rising, degrees: 126.5, whereabouts: :at(:oruma) })
+    known.add_note(Note { star: 4, moment: :rising, degrees: 126.5, whereabouts: :at(:oruma) })
   }
 
   // At the equator, star 4 rises 33.51 degrees south of east.

@@ -24,7 +24,7 @@ pub Island is Json
 
 pub const home = Island.oruma
 
-// Each pair knows the way to each other. The western one comes first.
+// The routes at sea. Each pair knows the way to each other, and the western one comes first.
 const passages: List<(Island, Island)> = [
   (:oruma, :tessil), (:oruma, :kavu), (:tessil, :ilune), (:kavu, :ilune), (:ilune, :senna),
   (:senna, :vatiri), (:vatiri, :nahari), (:nahari, :umbe), (:umbe, :skerrin), (:umbe, :lolo),

@@ -6,8 +6,8 @@ import ./stars { StarId }
 import ./words
 
 // The two moments at which a star is worth watching.
-pub type Passage = rising | highest
-pub Passage is Json
+pub type StarMoment = rising | highest
+pub StarMoment is Json
 
 pub type Whereabouts = at(Island) | out_of(Island)
 pub Whereabouts is Json
@@ -16,13 +16,14 @@ pub Whereabouts is Json
 // Only a note that's made at sea has `hours_sailed`, and one from an older notebook may not.
 pub data Note {
   star: StarId,
-  passage: Passage,
+  moment: StarMoment,
   degrees: F64,
   whereabouts: Whereabouts,
   hours_sailed: F64? = none,
 }
 
-pub Note is Json
+// What's already saved calls a note's moment its "passage".
+pub Note is Json { moment as "passage" }
 
 pub data Notebook {
   constellations: Constellations = Constellations(),
@@ -56,7 +57,7 @@ pub fn Notebook.with_island(self, island: Island) -> Notebook {
 pub fn Notebook.has_every_island(self) -> Bool { Island.all.all(island => @found.has(island)) }
 
 pub fn Notebook.add_note(edit self, note: Note) {
-  claim @latest_note(note.star, note.passage) is some(latest) and identical(latest, note)
+  claim @latest_note(note.star, note.moment) is some(latest) and identical(latest, note)
   claim identical(self, Notebook { ..old self, notes: @notes })
 
   // A note is lost only to one of the same star that reads exactly like it.
@@ -71,24 +72,24 @@ pub fn Notebook.add_note(edit self, note: Note) {
 }
 
 // Risings run along the horizon from north to south, and peaks start with the most nearly overhead.
-pub fn Notebook.notes_of(self, passage: Passage) -> List<Note> {
-  @notes.filter(note => note.passage == passage).sorted_by(note => note.degrees.abs())
+pub fn Notebook.notes_of(self, moment: StarMoment) -> List<Note> {
+  @notes.filter(note => note.moment == moment).sorted_by(note => note.degrees.abs())
 }
 
-pub fn Notebook.latest_note(self, star: StarId, passage: Passage) -> Note? {
-  @notes.last_where(note => note.star == star and note.passage == passage)
+pub fn Notebook.latest_note(self, star: StarId, moment: StarMoment) -> Note? {
+  @notes.last_where(note => note.star == star and note.moment == moment)
 }
 
 // A star is known once she has seen it rise, and she can then steer by it. These are just their
 // ids, from brightest to faintest.
 pub fn Notebook.known_star_ids(self) -> List<StarId> {
   claim every star: StarId {
-    result.has(star) == any note in @notes { note.star == star and note.passage == :rising }
+    result.has(star) == any note in @notes { note.star == star and note.moment == :rising }
   }
 
   var ids = List<StarId>()
   for note in @notes {
-    if note.passage == :rising and not ids.has(note.star) { ids.push(note.star) }
+    if note.moment == :rising and not ids.has(note.star) { ids.push(note.star) }
   }
 
   ids.sorted()
@@ -100,7 +101,7 @@ pub data KnownStar { id: StarId, is_in_constellation: Bool }
 pub fn Notebook.known_stars(self) -> List<KnownStar> {
   claim every star: StarId {
     result.any(known => known.id == star)
-      == any note in @notes { note.star == star and note.passage == :rising }
+      == any note in @notes { note.star == star and note.moment == :rising }
   }
 
   claim every known in result {

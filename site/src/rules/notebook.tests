@@ -20,9 +20,9 @@ expect [9, 10, 11, 21, 22, 23, 112].map(ordinal).join(" ") == "ninth 10th 11th 2
 
 test "a note replaces only one of the same star that reads the same" {
   var book = Notebook {}
-  first = Note { star: 17, passage: :rising, degrees: 67.0, whereabouts: :at(:oruma) }
+  first = Note { star: 17, moment: :rising, degrees: 67.0, whereabouts: :at(:oruma) }
   elsewhere = Note { ..first, whereabouts: :at(:kavu) }
-  overhead = Note { ..first, star: 4, passage: :highest }
+  overhead = Note { ..first, star: 4, moment: :highest }
   neighbor = Note { ..first, star: 18 }
   (nearly, again) = (Note { ..first, degrees: 66.0 }, Note { ..first, degrees: 67.4 })
   for note in [first, elsewhere, overhead, neighbor, nearly, again] { book.add_note(note) }

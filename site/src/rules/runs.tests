@@ -125,7 +125,7 @@ fn check_run(start: Voyage, leg: Leg, learned: u8, frame: F64) {
   log = play(edit voyage, leg, seen: seen, frame: frame)
   expect log.map(each => each.note.star) == plan.map(each => each.0)
   for i, risen in log {
-    expect risen.hours.is_near(plan[i].1, 1e-5) and risen.note.passage == :rising
+    expect risen.hours.is_near(plan[i].1, 1e-5) and risen.note.moment == :rising
     star = stars.star(risen.note.star)
     expect risen.note.degrees.is_near(navigator.rising(star.declination, fix.latitude), 1e-4)
   }

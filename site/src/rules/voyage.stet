@@ -3,7 +3,7 @@ import json { Json }
 import ./angles
 import ./globe { Place }
 import ./islands { Island, reef_radius }
-import ./notebook { KnownStar, Note, Passage, Whereabouts }
+import ./notebook { KnownStar, Note, StarMoment, Whereabouts }
 import ./runs { Run }
 import ./sky { Sky }
 import ./stars { StarId }
@@ -36,7 +36,9 @@ const first_hour = 7.1
 const facing_shore = 270.0
 
 // A run is kept only in its current watch, so whatever ends that watch ends the whole run.
-pub data Watch { star: StarId, passage: Passage, until: F64, run: Run? = none }
+pub data Watch { star: StarId, moment: StarMoment, until: F64, run: Run? = none }
+pub Watch is Json { moment as "passage" }
+
 pub type Activity = resting | sailing | mooring | watching(Watch)
 pub type Event = anchored(Island) | seen(Note)
 
@@ -118,11 +120,11 @@ pub fn Voyage.rest(edit self) {
 }
 
 // Lowers the sail and waits for a star. It does nothing if that can't be seen from here.
-pub fn Voyage.watch(edit self, star: StarId, passage: Passage) {
+pub fn Voyage.watch(edit self, star: StarId, moment: StarMoment) {
   claim is_only_an_order(old self, self)
-  claim if old @hours_until(star, passage) is not none { @run() is none }
+  claim if old @hours_until(star, moment) is not none { @run() is none }
 
-  @wait_for(star, passage, none)
+  @wait_for(star, moment, none)
 }
 
 // Lowers the sail and begins a run. It does nothing if there's no star to wait for here.
@@ -138,12 +140,12 @@ pub fn Voyage.watch_path(edit self, take run: Run) {
 }
 
 spec fn Voyage.is_waiting_for(self, star: StarId) -> Bool {
-  @activity is :watching(watch) and watch.star == star and watch.passage == :rising
+  @activity is :watching(watch) and watch.star == star and watch.moment == :rising
 }
 
-fn Voyage.wait_for(edit self, star: StarId, passage: Passage, take run: Run?) {
-  wait = @hours_until(star, passage) else return
-  @begin(:watching(Watch { star, passage, until: @hours + wait + watch_overrun, run }))
+fn Voyage.wait_for(edit self, star: StarId, moment: StarMoment, take run: Run?) {
+  wait = @hours_until(star, moment) else return
+  @begin(:watching(Watch { star, moment, until: @hours + wait + watch_overrun, run }))
 }
 
 pub fn Voyage.run(self) -> Run? {
@@ -151,9 +153,9 @@ pub fn Voyage.run(self) -> Run? {
 }
 
 // Returns none if it never happens here, or if the sea or the daylight would hide it.
-pub fn Voyage.hours_until(self, id: StarId, passage: Passage) -> F64? {
+pub fn Voyage.hours_until(self, id: StarId, moment: StarMoment) -> F64? {
   star = stars.star(id)
-  wait = match passage {
+  wait = match moment {
     :rising => try @sky().hours_until_rising(star)
     :highest => @sky().hours_until_highest(star)
   }
@@ -216,7 +218,7 @@ pub fn Voyage.advance(edit self, seconds: F64, known: [KnownStar]) -> Event? {
 
   // A note is of what she was watching for.
   claim if result is some(:seen(note)) {
-    old @activity is :watching(watch) and note.star == watch.star and note.passage == watch.passage
+    old @activity is :watching(watch) and note.star == watch.star and note.moment == watch.moment
   }
 
   // Time alone begins no watch and no run, so one that she has stopped makes no more notes.
@@ -345,12 +347,12 @@ fn Voyage.go_on(edit self, take run: Run, risen: StarId) {
 // A note records what the sky shows at this moment.
 fn Voyage.observe(self, watch: Watch) -> Note {
   direction = @sky().direction_of(stars.star(watch.star))
-  degrees = match watch.passage {
+  degrees = match watch.moment {
     :rising => sky.bearing_of(direction)
     :highest => angles.asin(direction.y)
   }
 
-  note = Note { star: watch.star, passage: watch.passage, degrees, whereabouts: :at(@port) }
+  note = Note { star: watch.star, moment: watch.moment, degrees, whereabouts: :at(@port) }
   if @is_at_anchor() { return note }
   Note { ..note, whereabouts: :out_of(@port), hours_sailed: @hours_sailed }
 }

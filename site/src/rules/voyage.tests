@@ -75,9 +75,9 @@ test "watching a star stops the boat, and notes where it passed" {
   expect voyage.is_at_anchor() and voyage.activity == :resting
 }
 
-test "nobody waits for what can't be seen" (star: StarId, passage: Passage) {
+test "nobody waits for what can't be seen" (star: StarId, moment: StarMoment) {
   var voyage = Voyage()
-  voyage.watch(star, passage)
+  voyage.watch(star, moment)
   if voyage.activity is :watching(watch) {
     expect Sky(voyage.place, watch.until).shows(stars.star(star))
   } else {
@@ -107,8 +107,8 @@ test "turning back takes the time that the distance needs" {
   expect voyage.is_at_anchor() and voyage.hours.is_near(10.0, 1e-6)
 }
 
-fn noted(take voyage: Voyage, star: StarId, passage: Passage) -> Note {
-  voyage.watch(star, passage)
+fn noted(take voyage: Voyage, star: StarId, moment: StarMoment) -> Note {
+  voyage.watch(star, moment)
   some(:seen(note)) = voyage.play() else panic("nothing was seen")
   note
 }
@@ -129,7 +129,7 @@ test "a note that's made at sea names the last port, but has the boat's own sky"
   expect highest.whereabouts == :out_of(:kavu) and highest.degrees.is_near(77.95, 1e-6)
 }
 
-type Watched { is_ember: Bool, passage: Passage, half_hours_south: u8 }
+type Watched { is_ember: Bool, moment: StarMoment, half_hours_south: u8 }
 type Watches = List<Watched> where it.size <= 12
 
 // With two stars and short runs, notes often repeat, and often differ by just a degree or an hour.
@@ -141,7 +141,7 @@ test "whatever she has read in her notes is still there, once, after any later w
   for watched in watches {
     voyage.hoist_sail()
     _ = voyage.advance(F64(watched.half_hours_south % 3) * 0.5 / 0.3, [])
-    note = noted(voyage, if watched.is_ember { 24 } else { 21 }, watched.passage)
+    note = noted(voyage, if watched.is_ember { 24 } else { 21 }, watched.moment)
     book.add_note(note)
     line = (note.star, words.observation(note))
     if read.find(line) is some(at) { _ = read.remove(at) }
@@ -155,7 +155,7 @@ type Step =
   | sail(quarter_seconds: u8)
   | make_for_land
   | rest
-  | watch(StarId, Passage)
+  | watch(StarId, StarMoment)
   | turn_back
 
 type Steps = List<Step> where it.size <= 12
@@ -187,7 +187,7 @@ fn Voyage.checked_frame(edit self, seconds: F64, known: [KnownStar]) {
     }
 
     sight = fix.sight(star.declination, star.ascension)
-    if note.passage == :rising {
+    if note.moment == :rising {
       expect sight.altitude.is_near(0.0, 1e-6) and note.degrees.is_near(sight.bearing, 1e-6)
     } else {
       expect note.degrees.is_near(star.declination - fix.latitude, 1e-6)
@@ -212,8 +212,8 @@ test "on any voyage, the boat never jumps or grounds, the bow keeps its rules, a
       }
       :make_for_land => voyage.steer(voyage.place.heading_to(islands.nearest(voyage.place).place()))
       :rest => voyage.rest()
-      :watch(star, passage) => {
-        voyage.watch(star, passage)
+      :watch(star, moment) => {
+        voyage.watch(star, moment)
         while voyage.activity is :watching(_) { voyage.checked_frame(0.5, known) }
       }
       :turn_back => voyage.turn_back()

@@ -84,7 +84,7 @@ pub fn observation(note: Note) -> Text {
   }
 
   side = if note.degrees > 0.0 { "north" } else { "south" }
-  match note.passage {
+  match note.moment {
     :rising => "Rose {bearing(note.degrees)} {waters}."
     :highest if note.degrees.abs() <= sky.overhead_tolerance => "Passed straight overhead {waters}."
     :highest => "Passed {whole(note.degrees.abs())}° {side} of overhead {waters}."

@@ -14,13 +14,13 @@ test "the lookout doesn't give away the name of an island that hasn't been found
 }
 
 test "a note at sea rounds its hours as the helm does" {
-  note = Note { star: 24, passage: :rising, degrees: 88.1, whereabouts: :out_of(:kavu) }
+  note = Note { star: 24, moment: :rising, degrees: 88.1, whereabouts: :out_of(:kavu) }
   expect [0.49, 0.5, 12.6].map(sailed => observation(Note { ..note, hours_sailed: sailed })) == [
     "Rose east (88°) at sea, 0 hours out of Kavu.",
     "Rose east (88°) at sea, 1 hour out of Kavu.",
     "Rose east (88°) at sea, 13 hours out of Kavu.",
   ]
-  expect observation(Note { ..note, passage: :highest, degrees: -1.0, hours_sailed: 2.0 })
+  expect observation(Note { ..note, moment: :highest, degrees: -1.0, hours_sailed: 2.0 })
     == "Passed straight overhead at sea, 2 hours out of Kavu."
 }
 

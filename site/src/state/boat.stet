@@ -4,7 +4,7 @@ import tab
 import vectors { vec2 }
 import ../paint/canoe { Pose }
 import ../rules/angles
-import ../rules/notebook { KnownStar, Passage }
+import ../rules/notebook { KnownStar, StarMoment }
 import ../rules/runs { Run }
 import ../rules/signs
 import ../rules/stars { StarId }
@@ -98,7 +98,7 @@ pub fn toggle_hurry() { @is_hurrying = @is_sailing and not @is_hurrying }
 
 pub fn turn_back() { change(it => it.turn_back()) }
 
-pub fn watch(star: StarId, passage: Passage) { change(it => it.watch(star, passage)) }
+pub fn watch(star: StarId, moment: StarMoment) { change(it => it.watch(star, moment)) }
 
 pub fn watch_path(run: Run) { change(it => it.watch_path(copy run)) }
 

@@ -1,6 +1,6 @@
 // The sailor's orders that involve more than one part of the page's state.
 import ../rules/directions { Side }
-import ../rules/notebook { Passage }
+import ../rules/notebook { StarMoment }
 import ../rules/runs { Run }
 import ../rules/sky
 import ../rules/stars { StarId }
@@ -37,9 +37,9 @@ pub fn choose(star: StarId?) {
   eyes.choose(star)
 }
 
-pub fn watch(star: StarId, passage: Passage) {
-  boat.watch(star, passage)
-  eyes.follow(if passage == :rising { :rising(star) } else { :highest(star) })
+pub fn watch(star: StarId, moment: StarMoment) {
+  boat.watch(star, moment)
+  eyes.follow(if moment == :rising { :rising(star) } else { :highest(star) })
 }
 
 pub fn watch_path(run: Run) {

@@ -82,7 +82,7 @@ test "a path uses her names, and counts a rising that she saw anywhere" with tes
   var known = well_used_notebook()
   known.name_star(25, "Spark")
   known.constellations.add(Constellation { name: "the Eel", lines: [Line { from: 18, to: 25 }] })
-  known.add_note(Note { star: 25, passage: :rising, degrees: 126.0, whereabouts: :out_of(:kavu) })
+  known.add_note(Note { star: 25, moment: :rising, degrees: 126.0, whereabouts: :out_of(:kavu) })
   tab = embark(book: known)
   expect shown(tab, ".seen button") == "the first star of the Heron | Spark of the Eel"
   tab.click("the first star of the Eel")

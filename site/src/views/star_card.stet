@@ -1,7 +1,7 @@
 // The chosen star: what's been noted of it, and what can be done with it.
 import icons { Icon }
 import ../rules/constellations { Name }
-import ../rules/notebook { Passage }
+import ../rules/notebook { StarMoment }
 import ../rules/sky
 import ../rules/stars { StarId }
 import ../rules/words
@@ -25,8 +25,8 @@ pub view StarCard(id: StarId) {
     </header>
     <p id="standing" class="aside">{words.standing(boat.sky, @star)}</p>
     <ul class="notes" aria-live="polite">
-      for passage in Passage.all {
-        if book.notebook.latest_note(id, passage) is some(note) {
+      for moment in StarMoment.all {
+        if book.notebook.latest_note(id, moment) is some(note) {
           <li>{words.observation(note)}</li>
         }
       }
@@ -46,8 +46,8 @@ view Choices(id: StarId, on.naming) {
   live rises_here = sky.rising_bearing(stars.star(id), boat.voyage.place.latitude) is not none
 
   <fieldset class="choices" disabled={boat.is_mooring}>
-    <Watch id={id} passage={:rising} label="Watch it rise"/>
-    <Watch id={id} passage={:highest} label="Watch it peak"/>
+    <Watch id={id} moment={:rising} label="Watch it rise"/>
+    <Watch id={id} moment={:highest} label="Watch it peak"/>
     <button class="small" disabled={not @can_join} on.click={orders.begin_joining(id)}>
       "Join to others"
     </button>
@@ -83,13 +83,13 @@ view Naming(id: StarId, on.done) {
   </NameForm>
 }
 
-view Watch(id: StarId, passage: Passage, label: Str) {
-  live is_waiting = boat.voyage.activity is :watching(watch) and watch.passage == passage
+view Watch(id: StarId, moment: StarMoment, label: Str) {
+  live is_waiting = boat.voyage.activity is :watching(watch) and watch.moment == moment
 
   <button
     class="small"
-    disabled={boat.voyage.hours_until(id, passage) is none}
-    on.click={if @is_waiting { boat.stop_watching() } else { orders.watch(id, passage) }}
+    disabled={boat.voyage.hours_until(id, moment) is none}
+    on.click={if @is_waiting { boat.stop_watching() } else { orders.watch(id, moment) }}
   >
     if @is_waiting { "Stop waiting" } else { {label} }
   </button>
