@@ -1,8 +1,36 @@
 import test_tabs { becomes_true, css, wait }
 import ./rules/notebook { Notebook }
-import ./sailor { embark, far_from_land, shown, well_used_notebook }
+import ./sailor { embark, far_from_land, path_button, shown, well_used_notebook }
 
 with test_tabs
+
+test "README.md's first voyage goes as it says, whether she steers at once or a minute late" {
+  set_time_limit(5m)
+  tab = embark()
+  expect tab.is_visible("At anchor off Oruma")
+  tab.click(path_button(2))
+  expect tab.is_visible("Watching the sky")
+  expect becomes_true(20s, () => tab.is_visible("At anchor off Oruma"))
+  expect tab.is_visible("Rose southeast (127°) at Oruma.")
+  wait(each(0s, 60s))
+  tab.click("Steer for its rising")
+  expect shown(tab, "#heading") == "Bow southeast (127°)"
+  tab.click("Hoist sail")
+  for words in [
+    "Under sail",
+    "Steering by the brilliant white star",
+    "Nothing to steer by",
+    "Steering by the brilliant green star",
+    "A cloud stands still, dead ahead.",
+    "Rounding the reef",
+    "You have found Kavu",
+  ] {
+    expect (words, becomes_true(20s, () => tab.is_visible(words))) == (words, true)
+  }
+
+  tab.click("Read its directions")
+  expect tab.is_visible("At anchor off Kavu") and shown(tab, "#found") == "2 of 12 islands"
+}
 
 test "the coach and the directions lead to Kavu, which earns a page with the way back" {
   set_time_limit(5m)
